@@ -1,0 +1,99 @@
+import math { pi }
+import ./valley { Number }
+import ./vector { at }
+import ./village { Place, outwardness }
+
+const forward = Intent { walk: 1.0 }
+
+fn heading_for(from: Vector, to: Vector) -> Journey {
+  Journey(Listener { position: from, heading: from.bearing_to(to) })
+}
+
+test "turning her head leaves her where she is" {
+  valley = Valley(1)
+  var journey = Journey(valley.start)
+  journey.advance(valley, Intent { turn: 1.0 }, 0.9)
+  expect journey.traveler.heading.is_near(valley.start.heading + pi / 2.0, 1e-9)
+  expect journey.traveler.position == valley.start.position and journey.footfalls.is_empty()
+}
+
+test "she wades through snow, and a crosswind turns her downwind" {
+  valley = Valley(1)
+  across = valley.wind.bearing - pi / 2.0
+  var journey = Journey(Listener { position: valley.start.position, heading: across })
+  journey.advance(valley, forward, 5.0)
+  expect journey.meters.is_near(14.0, 1e-6) and journey.meters_on_road == 0.0
+  expect journey.footfalls.map(step => step.ground) == List.filled(9, Ground.snow)
+  expect (journey.traveler.heading - across).to_degrees().is_near(2.8, 0.01)
+}
+
+test "on a road she's quicker, holds her line, and her steps are a road's" {
+  valley = Valley(1)
+  road = valley.village.roads[0]
+  var journey = heading_for(road.point_at(0.02), road.point_at(0.05))
+  heading = journey.traveler.heading
+  journey.advance(valley, forward, 4.0)
+  expect journey.meters_on_road.is_near(16.8, 1e-6) and journey.traveler.heading == heading
+  expect journey.footfalls.map(step => step.ground) == List.filled(10, Ground.road)
+}
+
+test "walls and mountains stop her, and she feels them" {
+  valley = Valley(1)
+  mill = valley.village.mill
+  var to_mill = heading_for(mill + toward(valley.wind.upwind()) * 9.0, mill)
+  to_mill.advance(valley, forward, 3.0)
+  expect to_mill.traveler.position.distance_to(mill).is_near(7.0, 1e-6)
+  expect obstacles.touch_at(valley.village, to_mill.traveler.position) == :wall(:mill)
+
+  var uphill = heading_for(at(0.0, 195.0), at(0.0, 300.0))
+  uphill.advance(valley, forward, 10.0)
+  expect uphill.traveler.position.y.is_near(200.0, 0.01)
+  expect obstacles.touch_at(valley.village, uphill.traveler.position) == :mountainside
+}
+
+test "standing in the road, she steps aside for a sleigh" (number: Number) {
+  valley = Valley(number)
+  var journey = Journey(Listener { position: valley.village.roads[0].point_at(0.12) })
+  journey.advance(valley, Intent {}, 1.0)
+  var nearest = F64.infinity()
+  while journey.time < 140.0 {
+    journey.advance(valley, Intent {}, 0.05)
+    sleigh = valley.sleighs[0].position(journey.time)
+    nearest = min(nearest, sleigh.distance_to(journey.traveler.position))
+  }
+
+  expect 1.5 < nearest < 5.0
+}
+
+type Push = Int where -1 <= it <= 1
+
+test "any walk leaves an unbroken track, with each step on its true ground" (
+  number: Number,
+  moves: List<(Push, Push, u8)>,
+) {
+  valley = Valley(number)
+  var journey = Journey(valley.start)
+  for (walk, turn, tenths) in moves {
+    journey.advance(valley, Intent { walk: F64(walk), turn: F64(turn) }, F64(tenths) / 10.0)
+  }
+
+  track = journey.track()
+  expect track.first() == valley.start.position and track.last() == journey.traveler.position
+  for i in 1..track.size { expect track[i - 1].distance_to(track[i]) < 2.3 }
+  expect track.all(point => outwardness(point) < 1.000001)
+  expect journey.footfalls.all(
+    step => step.ground == valley.village.ground_at(step.stance.position)
+  )
+}
+
+test "heading for the inn gets her there, and the clock stops" (number: Number) {
+  valley = Valley(number)
+  var journey = Journey(valley.start)
+  for _ in 0..200 {
+    journey.turn(journey.traveler.angle_to(valley.village.inn))
+    journey.advance(valley, forward, 1.0)
+  }
+
+  expect journey.has_arrived and journey.time < 180.0
+  expect journey.traveler.position.distance_to(valley.village.inn).is_near(15.0, 0.5)
+}
