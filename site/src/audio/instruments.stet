@@ -88,8 +88,7 @@ fn creak(
   }
 }
 
-// The harness bells are tuned to a chord and ring on between jolts, so their pitch is easy to
-// follow.
+// These are tuned to a chord and ring on between jolts, so their pitch is easy to follow.
 const harness_bells = [1760.0, 2349.0, 2960.0, 3520.0]
 
 fn sleigh() -> Recording {

@@ -45,6 +45,12 @@ test "walls and mountains stop her, and she feels them" {
   expect to_mill.traveler.position.distance_to(mill).is_near(7.0, 1e-6)
   expect obstacles.touch_at(valley.village, to_mill.traveler.position) == :wall(:mill)
 
+  cottage = valley.village.cottages[0]
+  var to_cottage = heading_for(cottage + toward(valley.wind.upwind()) * 9.0, cottage)
+  to_cottage.advance(valley, forward, 3.0)
+  expect to_cottage.traveler.position.distance_to(cottage).is_near(6.0, 1e-6)
+  expect obstacles.touch_at(valley.village, to_cottage.traveler.position) == :cottage
+
   var uphill = heading_for(at(0.0, 195.0), at(0.0, 300.0))
   uphill.advance(valley, forward, 10.0)
   expect uphill.traveler.position.y.is_near(200.0, 0.01)

@@ -1,7 +1,7 @@
 // What the traveler can't walk through: walls, mountains and sleighs.
 import ./sleigh { Sleigh }
 import ./vector { Vector, toward }
-import ./village { Ground, Place, Village, outwardness }
+import ./village { Ground, Place, Village, cottage_radius, outwardness }
 
 // She starts to get out of a sleigh's way when it's this near, and gives it this much room.
 const warning_distance = 16.0
@@ -10,14 +10,18 @@ const dodging_speed = 4.5
 
 // The point itself if she can stand there, or else the edge of whatever is in the way.
 pub fn nearest_footing(village: Village, point: Vector) -> Vector {
+  var footing = point / max(outwardness(point), 1.0)
   for place in Place.all {
-    site = village.site(place)
-    if site.distance_to(point) < place.radius {
-      return site + toward(site.bearing_to(point)) * place.radius
-    }
+    footing = outside(village.site(place), place.radius, footing)
   }
 
-  point / max(outwardness(point), 1.0)
+  for site in village.cottages { footing = outside(site, cottage_radius, footing) }
+  footing
+}
+
+fn outside(site: Vector, radius: F64, point: Vector) -> Vector {
+  if site.distance_to(point) >= radius { return point }
+  site + toward(site.bearing_to(point)) * radius
 }
 
 // The velocity with which she steps aside, if a sleigh is bearing down on her.
@@ -35,11 +39,15 @@ pub fn dodge(sleighs: [Sleigh], point: Vector, time: F64) -> Vector {
 }
 
 // What she can feel, where she stands.
-pub type Touch = open(Ground) | wall(Place) | mountainside
+pub type Touch = open(Ground) | wall(Place) | cottage | mountainside
 
 pub fn touch_at(village: Village, point: Vector) -> Touch {
   for place in Place.all {
     if village.site(place).distance_to(point) < place.radius + 1.0 { return :wall(place) }
+  }
+
+  if village.cottages.any(site => site.distance_to(point) < cottage_radius + 1.0) {
+    return :cottage
   }
 
   if outwardness(point) > 0.99 { :mountainside } else { :open(village.ground_at(point)) }

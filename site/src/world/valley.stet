@@ -53,6 +53,7 @@ fn is_lost(village: Village, position: Vector) -> Bool {
     and 260.0 < position.distance_to(village.inn) < 380.0
     and village.roads.all(road => road.distance_to(position) > 25.0)
     and Place.all.all(place => village.site(place).distance_to(position) > 60.0)
+    and village.cottages.all(site => site.distance_to(position) > 25.0)
 }
 
 // Each road has one sleigh, so that every road can be heard.

@@ -1,4 +1,4 @@
-// What stands in a valley: its roads and its five buildings. The floor is an ellipse around (0, 0).
+// What stands in a valley: its roads and its buildings. The floor is an ellipse around (0, 0).
 import math { pi }
 import random { Rng }
 import ./road { Road }
@@ -20,6 +20,8 @@ pub table Place | title: Str | voice: Voice | radius: F64 {
 // The inn is what she's looking for, so it doesn't count as something to steer by.
 pub const landmarks: List<Place> = [:church, :chapel, :school, :mill]
 
+pub const cottage_radius = 6.0
+
 pub type Ground = snow | road
 
 pub data Village {
@@ -29,6 +31,7 @@ pub data Village {
   school: Vector,
   mill: Vector,
   inn: Vector,
+  cottages: List<Vector> = [],
 }
 
 pub fn Village.site(self, place: Place) -> Vector {
@@ -86,13 +89,27 @@ pub fn Village.lay_out(edit rng: Rng) -> Village {
     beyond(field_lane),
   ]
   rng.shuffle(edit sites)
-  Village {
+  var village = Village {
     church: beside(high_road, 0.46, either_sign(edit rng)),
     chapel: sites[0],
     school: sites[1],
     mill: sites[2],
     inn: beyond(inn_lane),
     roads: [high_road, back_lane, inn_lane, field_lane],
+  }
+
+  village.build_cottages(edit rng)
+  village
+}
+
+// Cottages make no sound. They stand along the roads, wherever one happens to fit.
+fn Village.build_cottages(edit self, edit rng: Rng) {
+  for attempt in 0..24 {
+    site = beside(@roads[attempt % @roads.size], 0.15 + 0.7 * rng.float(), either_sign(edit rng))
+    has_room = @roads.all(road => road.distance_to(site) > 15.0)
+      and Place.all.all(place => @site(place).distance_to(site) > 36.0)
+      and @cottages.all(other => other.distance_to(site) > 24.0)
+    if has_room { @cottages.push(site) }
   }
 }
 

@@ -1,0 +1,127 @@
+// Turns a scene and a listener into the samples for a pair of headphones. It runs on the browser's
+// audio thread and keeps its own time there, while the page tells it where she is.
+import ../world/hearing { Listener, Source }
+import ../world/journey { Footfall }
+import ../world/vector { Vector }
+import ../world/voice { Voice }
+import ../world/wind { Wind }
+import ./channel { Channel, Instant }
+import ./gale { Gale }
+import ./instruments { step_seconds, step_slots }
+import ./recording { Recording }
+
+const fade_seconds = 0.04
+
+// If the sound has stalled for longer than this, it skips ahead to the page's time.
+const longest_lag = 0.3
+
+// The default is silence.
+pub data Scene { sources: List<Source> = [], wind: Wind = Wind {} }
+
+// What the page says on each frame. The footfall is her latest.
+pub data Cue {
+  time: F64 = 0.0,
+  listener: Listener = Listener {},
+  footfall: Footfall? = none,
+  storm: F64 = 0.0,
+}
+
+data Step { channel: Channel, ends_at: F64 }
+
+pub type Mixer {
+  rate: F64,
+  recordings: List<Recording>,
+  scene: Scene = Scene {},
+  cue: Cue = Cue {},
+  now: Instant = Instant { time: 0.0, listener: Listener {}, wind: Wind {} },
+  eased_position: Vector = Vector {},
+  storm: F64 = 0.0,
+  channels: List<Channel> = [],
+  steps: List<Step> = [],
+  gale: Gale = Gale(),
+  volume: F64 = 0.0,
+  is_changing_scene: Bool = false,
+}
+
+pub fn Mixer.new(rate: F64) -> Mixer {
+  Mixer { rate, recordings: Voice.all.map(instruments.record) }
+}
+
+// Fades out, and then starts this scene from the latest cue.
+pub fn Mixer.play(edit self, scene: Scene) {
+  @scene = scene
+  @is_changing_scene = true
+}
+
+pub fn Mixer.follow(edit self, cue: Cue) {
+  // A cue that comes late never turns the clock back, since that could repeat a bell's stroke.
+  if cue.time > @now.time + longest_lag { @is_changing_scene = true }
+  if cue.footfall is some(footfall) and cue.footfall != @cue.footfall { @tread(footfall) }
+  @cue = cue
+}
+
+fn Mixer.tread(edit self, footfall: Footfall) {
+  voice: Voice = match footfall.ground {
+    :snow => :snow_step
+    :road => :road_step
+  }
+
+  started_at = @now.time - F64(footfall.number % step_slots) * step_seconds
+  channel = Channel(Source { voice, motion: :fixed(footfall.foot()) }, started_at: started_at)
+  @steps.push(Step { channel, ends_at: @now.time + 0.9 * step_seconds })
+}
+
+// Fills a block with left and right samples in turn.
+pub fn Mixer.fill(edit self, edit output: [F32]) {
+  if @is_changing_scene and @volume == 0.0 { @start_scene() }
+  @advance(F64(output.size / 2) / @rate)
+
+  var block = List.filled(output.size, 0.0)
+  @gale.mix(edit block, @storm, @now, @rate)
+  for edit each in @channels {
+    each.mix(edit block, @recordings[Int(each.source.voice)], @now, @rate)
+  }
+
+  for edit step in @steps {
+    step.channel.mix(edit block, @recordings[Int(step.channel.source.voice)], @now, @rate)
+  }
+
+  change = (if @is_changing_scene { -0.5 } else { 0.5 }) / (fade_seconds * @rate)
+  for i, sample in block {
+    @volume = (@volume + change).clamp(0.0, 1.0)
+    output[i] = F32(limit(sample * @volume))
+  }
+}
+
+fn Mixer.start_scene(edit self) {
+  @now = Instant { time: @cue.time, listener: @cue.listener, wind: @scene.wind }
+  @eased_position = @cue.listener.position
+  @channels = @scene.sources.map(source => Channel(source))
+  @steps.clear()
+  @is_changing_scene = false
+}
+
+// Cues come in jumps, so the listener eases after them. Her position is eased twice, because any
+// jerk in her speed would be heard as a warble in pitch.
+fn Mixer.advance(edit self, seconds: F64) {
+  time = @now.time + seconds
+  share = 1.0 - (-seconds / 0.05).exp()
+  @now.time = time
+  @now.listener.heading += (@cue.listener.heading - @now.listener.heading) * share
+  @eased_position = @eased_position.part_way(@cue.listener.position, share)
+  @now.listener.position = @now.listener.position.part_way(@eased_position, share)
+  @storm += (@cue.storm - @storm) * share
+  @steps.retain(step => step.ends_at > time)
+}
+
+// Leaves an ordinary sample alone, and rounds off one that's loud.
+fn limit(sample: F64) -> F64 {
+  // Whatever goes wrong before this, the headphones never get a sample that's out of range.
+  claim -1.0 <= result <= 1.0
+  claim if -0.5 <= sample <= 0.5 { result == sample }
+
+  if sample.is_nan() { return 0.0 }
+  if sample > 0.5 { return 1.0 - 0.25 / min(sample, 100.0) }
+  if sample < -0.5 { return -1.0 - 0.25 / max(sample, -100.0) }
+  sample
+}

@@ -1,0 +1,47 @@
+// The canvas that fills the window behind everything else.
+import browser
+import ../game
+import ../picture/brush { Brush }
+import ../picture/scenery { Scenery }
+import ../picture/shots
+import ../world/vector { Vector, at }
+
+// The window's size in pixels.
+pub var screen = window_size()
+
+live scenery = Scenery(game.valley.village, game.number)
+
+fn window_size() -> Vector {
+  (width, height) = Window.size()
+  at(F64(max(width, 1)), F64(max(height, 1)))
+}
+
+task follow_window {
+  loop {
+    await Window.wait_for(["resize"])
+    @screen = window_size()
+  }
+}
+
+fn animate(canvas: HTMLCanvasElement) {
+  pen = canvas.get_context("2d") else return
+  loop {
+    fit(canvas, pen)
+    shot = shots.opening(game.valley.village, @screen, game.time)
+    @scenery.paint(Brush { pen, shot }, @screen, game.valley)
+    _ = await Window.next_frame()
+  }
+}
+
+fn fit(canvas: HTMLCanvasElement, pen: CanvasRenderingContext2D) {
+  ratio = min(window.device_pixel_ratio, 2.0)
+  width = (@screen.x * ratio).to_int_clamped(1, 16384)
+  height = (@screen.y * ratio).to_int_clamped(1, 16384)
+  if canvas.width != width { canvas.width = width }
+  if canvas.height != height { canvas.height = height }
+  pen.set_transform(ratio, 0, 0, ratio, 0, 0)
+}
+
+pub view Landscape() {
+  <canvas class="layer" aria-hidden="true" on.mount={await animate(element)}></canvas>
+}
