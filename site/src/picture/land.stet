@@ -18,7 +18,8 @@ const contours = [(1.02, 0.0), (1.14, 12.0), (1.28, 34.0), (1.44, 72.0), (1.62, 
 
 data Slope { corners: List<Point>, middle: Point, color: Color }
 pub data Fir { foot: Point, height: F64 }
-pub type Land { slopes: List<Slope>, pub readonly firs: List<Fir> }
+data Drift { middle: Vector, length: F64 }
+pub type Land { slopes: List<Slope>, drifts: List<Drift>, pub readonly firs: List<Fir> }
 
 pub fn Land.new(edit rng: Rng, village: Village) -> Land {
   rings = contours.map(((out, height)) => contour(edit rng, out, height))
@@ -41,7 +42,12 @@ pub fn Land.new(edit rng: Rng, village: Village) -> Land {
     }
   }
 
-  Land { slopes, firs }
+  drifts = List.filled_by(70, _ => Drift {
+    middle: on_ellipse(tau * rng.float(), rng.float().sqrt()),
+    length: 10.0 + 26.0 * rng.float(),
+  })
+
+  Land { slopes, drifts, firs }
 }
 
 // The south side is kept low, because that's where the valley is seen from.
@@ -89,6 +95,11 @@ fn groves(edit rng: Rng, village: Village) -> List<Fir> {
 pub fn Land.paint(self, brush: Brush, roads: [Road]) {
   brush.dip(color.floor, brush.shot.clearness)
   brush.fill(List.filled_by(sectors, i => above(floor_edge(tau * F64(i) / F64(sectors)), 0.0)))
+  brush.dip(color.drift, brush.shot.clearness)
+  for drift in @drifts {
+    brush.patch(drift.middle, 1.45, drift.length, 0.22 * drift.length)
+  }
+
   for each in roads { paint_road(brush, each) }
 
   camera = brush.shot.camera
@@ -123,8 +134,10 @@ fn paint_road(brush: Brush, way: Road) {
 pub fn Fir.paint(self, brush: Brush) {
   spot = brush.shot.camera.project(@foot) else return
   size = @height * spot.scale
+  presence = brush.presence(@foot)
+  if presence == 0.0 { return }
   for (paint, right, drop) in [(color.needles, 1.0, 0.42), (color.sunlit_snow, 0.15, 0.3)] {
-    brush.dip(paint, brush.presence(@foot))
+    brush.dip(paint, presence)
     brush.pen.begin_path()
     for tier in 0..3 {
       top = spot.y - size * (1.0 - 0.29 * F64(tier))

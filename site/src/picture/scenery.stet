@@ -1,33 +1,118 @@
 // Paints a whole valley, from the back to the front.
 import browser
+import math { pi }
 import random
 import ../world/valley { Valley }
-import ../world/vector { Vector }
-import ../world/village { Village }
+import ../world/vector { Vector, at }
+import ../world/village { Place, Village, cottage_radius }
 import ./brush { Brush }
+import ./camera { Point, above }
 import ./color
-import ./land { Land }
+import ./land { Fir, Land }
+import ./models
+import ./solid { Frame, Solid }
+
+// Something that stands up from the ground, and so can hide what's behind it.
+type Prop = solid(Solid) | fir(Fir)
 
 // The parts of the picture that stand still, which are worked out once for a valley.
-pub type Scenery { land: Land }
+pub type Scenery { land: Land, props: List<Prop> }
 
 pub fn Scenery.new(village: Village, seed: Int) -> Scenery {
   var rng = random.stream(seed, 1)
-  Scenery { land: Land(edit rng, village) }
+  land = Land(edit rng, village)
+  solids = Place.all.flat_map(place => models.building(place, frame_of(village, place)))
+    + village.cottages.map(site => models.cottage(facing_road(village, site)))
+  props = solids.map(each => Prop.solid(each)) + land.firs.map(each => Prop.fir(each))
+  Scenery { land, props }
 }
 
-pub fn Scenery.paint(self, brush: Brush, screen: Vector, valley: Valley) {
+// The mill faces south, so that its sails show when the snow clears.
+fn frame_of(village: Village, place: Place) -> Frame {
+  if place == :mill { return Frame { origin: village.mill, heading: 1.1 * pi } }
+  facing_road(village, village.site(place))
+}
+
+fn facing_road(village: Village, site: Vector) -> Frame {
+  gate = village.roads.flat_map(road => road.points).min_by(point => point.distance_to(site))
+  Frame { origin: site, heading: site.bearing_to(gate else site) }
+}
+
+pub fn Scenery.paint(self, brush: Brush, screen: Vector, valley: Valley, time: F64) {
   paint_sky(brush, screen)
-  @land.paint(brush, valley.village.roads)
-  for fir in @land.firs.sorted_by(fir => -brush.shot.camera.distance_to(fir.foot)) {
-    fir.paint(brush)
+
+  // A whiteout hides even the road under her feet.
+  if brush.shot.clearness > 0.0 {
+    @land.paint(brush, valley.village.roads)
+    paint_shadows(brush, valley.village)
   }
+
+  paint_props(brush, @props, moving_props(valley, time, brush.shot.camera.eye.z))
+  paint_lantern(brush, above(valley.village.inn, 3.0))
 }
 
 fn paint_sky(brush: Brush, screen: Vector) {
-  sky = brush.pen.create_linear_gradient(0, 0, 0, 0.7 * brush.shot.camera.stance.center.y)
-  sky.add_color_stop(0, color.fog.mix(color.zenith, brush.shot.clearness).css())
-  sky.add_color_stop(1, color.fog.mix(color.horizon, brush.shot.clearness).css())
+  sky = brush.pen.create_linear_gradient(0, 0, 0, 0.62 * brush.shot.camera.stance.center.y)
+  for (stop, tint) in [(0.0, color.zenith), (0.55, color.haze), (1.0, color.horizon)] {
+    sky.add_color_stop(stop, color.fog.mix(tint, brush.shot.clearness).css())
+  }
+
   brush.pen.fill_style = sky
   brush.pen.fill_rect(0, 0, screen.x, screen.y)
+}
+
+fn paint_shadows(brush: Brush, village: Village) {
+  brush.pen.fill_style = color.shaded_snow.css(opacity: 0.3 * brush.shot.clearness)
+  footprints = Place.all.map(place => (village.site(place), place.radius))
+    + village.cottages.map(site => (site, cottage_radius))
+  for (site, radius) in footprints {
+    brush.patch(site + at(0.9, 0.1) * radius, 1.4, 1.7 * radius, 0.8 * radius)
+  }
+}
+
+// From high up a sleigh would be a speck, so it's drawn larger as the camera rises.
+fn moving_props(valley: Valley, time: F64, camera_height: F64) -> List<Prop> {
+  scale = min(1.0 + camera_height / 70.0, 3.2)
+  sleighs = valley.sleighs.flat_map(each => {
+    models.sleigh(Frame { origin: each.position(time), heading: each.heading(time), scale }, time)
+  })
+
+  (sleighs + models.sails(frame_of(valley.village, :mill), time)).map(each => Prop.solid(each))
+}
+
+// The props are sorted by their numbers, as there are too many to copy for each frame.
+fn paint_props(brush: Brush, still: [Prop], moving: [Prop]) {
+  distances = still.map(prop => prop.distance(brush)) + moving.map(prop => prop.distance(brush))
+  for i in List.filled_by(distances.size, i => i).sorted_by(i => -distances[i]) {
+    if i < still.size { still[i].paint(brush) } else { moving[i - still.size].paint(brush) }
+  }
+}
+
+fn Prop.distance(self, brush: Brush) -> F64 {
+  match self {
+    :solid(each) => brush.shot.camera.distance_to(each.middle)
+    :fir(each) => brush.shot.camera.distance_to(each.foot)
+  }
+}
+
+fn Prop.paint(self, brush: Brush) {
+  match self {
+    :solid(each) => each.paint(brush)
+    :fir(each) => each.paint(brush)
+  }
+}
+
+// The inn's lamps warm the snow a little before its walls come in sight.
+fn paint_lantern(brush: Brush, lamp: Point) {
+  spot = brush.shot.camera.project(lamp) else return
+  strength = 1.0 - brush.shot.camera.distance_to(lamp) / (2.5 * brush.shot.visibility)
+  if strength <= 0.0 { return }
+  radius = (14.0 + 20.0 * brush.shot.clearness) * spot.scale
+  glow = brush.pen.create_radial_gradient(spot.x, spot.y, 0, spot.x, spot.y, radius)
+  for (stop, opacity) in [(0.0, 0.45), (0.5, 0.16), (1.0, 0.0)] {
+    glow.add_color_stop(stop, color.lamplight.css(opacity: opacity * strength))
+  }
+
+  brush.pen.fill_style = glow
+  brush.pen.fill_rect(spot.x - radius, spot.y - radius, 2.0 * radius, 2.0 * radius)
 }

@@ -21,5 +21,5 @@ pub fn opening(village: Village, screen: Vector, time: F64) -> Shot {
     focal_length: 1.2 * min(screen.x, screen.y),
   }
 
-  Shot { camera: Camera(stance), visibility: 1300.0, clearness: 0.7 }
+  Shot { camera: Camera(stance), visibility: 1700.0, clearness: 0.85 }
 }

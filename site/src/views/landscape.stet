@@ -28,7 +28,7 @@ fn animate(canvas: HTMLCanvasElement) {
   loop {
     fit(canvas, pen)
     shot = shots.opening(game.valley.village, @screen, game.time)
-    @scenery.paint(Brush { pen, shot }, @screen, game.valley)
+    @scenery.paint(Brush { pen, shot }, @screen, game.valley, game.time)
     _ = await Window.next_frame()
   }
 }
