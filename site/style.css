@@ -20,6 +20,7 @@ main {
   position: fixed;
   inset: 0;
   overflow: hidden;
+  outline: none;
   color: var(--ink);
 }
 
@@ -28,4 +29,8 @@ main {
   inset: 0;
   width: 100%;
   height: 100%;
+}
+
+@keyframes appear {
+  from { opacity: 0 }
 }

@@ -1,9 +1,28 @@
 // Bells in the Whiteout: cross a snowbound valley by ear.
+import ./controls
+import ./game
 import ./views/landscape { Landscape }
+import ./views/title { Title }
+import ./views/walk { Walk }
+
+fn press_key(event: KeyEvent) {
+  if game.phase != :walking or event.ctrl or event.meta or event.alt { return }
+  if event.key == "Escape" {
+    // Otherwise this same press would close the dialog that it opens.
+    event.prevent_default()
+    game.pause()
+  } else {
+    controls.press_key(event)
+  }
+}
 
 view Page() {
-  <main class="light">
+  <main class="light" on.keydown={press_key(event)} on.keyup={controls.release_key(event)}>
     <Landscape/>
-    <h1>"Bells in the Whiteout"</h1>
+    match game.phase {
+      :title => <Title/>
+      :walking | :paused => <Walk/>
+      :ended => <h1 class="layer">"You reach the inn"</h1>
+    }
   </main>
 }

@@ -8,3 +8,26 @@ test "the page opens on a valley under a blue sky" {
   sky = tab.color_at(css("canvas"), 1270.0, 2.0)
   expect sky.b > sky.r + 30
 }
+
+test "setting out turns the screen white, and she's in deep snow" {
+  tab = open_tab("/")
+  tab.click("Set out")
+  wait(100ms)
+  expect tab.texts(css(".feeling")) == ["Deep snow."]
+  for i in 0..12 {
+    pixel = tab.color_at(css("canvas"), 50.0 + 100.0 * F64(i), 30.0 + 65.0 * F64(i))
+    expect pixel.r > 205 and pixel.g > 205 and pixel.b > 205
+  }
+}
+
+test "Escape pauses and resumes, and hiding the tab pauses" {
+  tab = open_tab("/")
+  tab.click("Set out")
+  tab.press("escape")
+  expect tab.is_visible("Walk on")
+  tab.press("escape")
+  expect not tab.is_visible("Walk on")
+  tab.hide()
+  tab.show()
+  expect tab.is_visible("Walk on")
+}

@@ -1,17 +1,72 @@
 // The state of the game, and the only ways to change it.
+import ./controls
+import ./world/journey { Journey }
 import ./world/valley { Number, Valley }
 
+// A longer gap between frames means that the device was asleep.
+const longest_frame = 2.0
+
+pub type Phase = title | walking | paused | ended
+
+pub var phase = Phase.title
 pub var number: Number = 1
 pub live valley = Valley(@number)
+pub var journey = Journey(@valley.start)
 
-// The valley's clock, in seconds.
-pub var time = 0.0
+// The seconds spent on the title, or since the walk ended.
+pub var lingered = 0.0
+
+// The valley's clock, which the picture and the sound both go by.
+pub live time = @journey.time + @lingered
+
+pub fn set_out(chosen: Number) {
+  @number = chosen
+  @journey = Journey(@valley.start)
+  @lingered = 0.0
+  enter(:walking)
+}
+
+pub fn pause() {
+  if @phase == :walking { enter(:paused) }
+}
+
+pub fn resume() {
+  if @phase == :paused { enter(:walking) }
+}
+
+pub fn turn(angle: F64) {
+  if @phase == :walking { @journey.turn(angle) }
+}
+
+fn enter(next: Phase) {
+  @phase = next
+  controls.release_all()
+}
+
+fn pass(seconds: F64) {
+  match @phase {
+    :walking if seconds > longest_frame => pause()
+    :walking => {
+      @journey.advance(@valley, controls.intent, seconds)
+      if @journey.has_arrived { enter(:ended) }
+    }
+    :title | :ended => @lingered += seconds
+    :paused => {}
+  }
+}
 
 task keep_time {
   var last_frame = await Window.next_frame()
   loop {
     now = await Window.next_frame()
-    @time += (now - last_frame) / 1000.0
+    pass((now - last_frame) / 1000.0)
     last_frame = now
+  }
+}
+
+task pause_when_hidden {
+  loop {
+    await Window.wait_for(["visibilitychange"])
+    if not Window.is_visible() { pause() }
   }
 }

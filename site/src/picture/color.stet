@@ -11,6 +11,8 @@ fn hex(code: Int) -> Color {
 }
 
 pub const fog = hex(0xf5f7fa)
+pub const white = hex(0xffffff)
+pub const flake = hex(0xbccae0)
 pub const zenith = hex(0x6f97cc)
 pub const haze = hex(0xc9c3e2)
 pub const horizon = hex(0xffd9b8)

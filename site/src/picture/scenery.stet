@@ -2,6 +2,7 @@
 import browser
 import math { pi }
 import random
+import ../world/journey { Footfall }
 import ../world/valley { Valley }
 import ../world/vector { Vector, at }
 import ../world/village { Place, Village, cottage_radius }
@@ -10,13 +11,14 @@ import ./camera { Point, above }
 import ./color
 import ./land { Fir, Land }
 import ./models
+import ./snow { Snow, paint_footprints }
 import ./solid { Frame, Solid }
 
 // Something that stands up from the ground, and so can hide what's behind it.
 type Prop = solid(Solid) | fir(Fir)
 
 // The parts of the picture that stand still, which are worked out once for a valley.
-pub type Scenery { land: Land, props: List<Prop> }
+pub type Scenery { land: Land, snow: Snow, props: List<Prop> }
 
 pub fn Scenery.new(village: Village, seed: Int) -> Scenery {
   var rng = random.stream(seed, 1)
@@ -24,7 +26,7 @@ pub fn Scenery.new(village: Village, seed: Int) -> Scenery {
   solids = Place.all.flat_map(place => models.building(place, frame_of(village, place)))
     + village.cottages.map(site => models.cottage(facing_road(village, site)))
   props = solids.map(each => Prop.solid(each)) + land.firs.map(each => Prop.fir(each))
-  Scenery { land, props }
+  Scenery { land, snow: Snow(edit rng), props }
 }
 
 // The mill faces south, so that its sails show when the snow clears.
@@ -38,17 +40,28 @@ fn facing_road(village: Village, site: Vector) -> Frame {
   Frame { origin: site, heading: site.bearing_to(gate else site) }
 }
 
-pub fn Scenery.paint(self, brush: Brush, screen: Vector, valley: Valley, time: F64) {
+pub fn Scenery.paint(
+  self,
+  brush: Brush,
+  screen: Vector,
+  valley: Valley,
+  footfalls: [Footfall],
+  time: F64,
+) {
   paint_sky(brush, screen)
 
   // A whiteout hides even the road under her feet.
   if brush.shot.clearness > 0.0 {
     @land.paint(brush, valley.village.roads)
     paint_shadows(brush, valley.village)
+  } else {
+    @snow.paint_ripples(brush, valley.wind)
+    paint_footprints(brush, footfalls, time)
   }
 
   paint_props(brush, @props, moving_props(valley, time, brush.shot.camera.eye.z))
   paint_lantern(brush, above(valley.village.inn, 3.0))
+  @snow.paint_falling(brush, valley.wind, time)
 }
 
 fn paint_sky(brush: Brush, screen: Vector) {

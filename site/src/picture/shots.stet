@@ -1,4 +1,5 @@
 // Where the camera stands, and in what weather, for each part of the game.
+import ../world/hearing { Listener }
 import ../world/vector { Vector, at, toward }
 import ../world/village { Village }
 import ./brush { Shot }
@@ -22,4 +23,18 @@ pub fn opening(village: Village, screen: Vector, time: F64) -> Shot {
   }
 
   Shot { camera: Camera(stance), visibility: 1700.0, clearness: 0.85 }
+}
+
+// What she sees, which is little more than the snow in front of her face.
+pub fn whiteout(traveler: Listener, screen: Vector) -> Shot {
+  stance = Stance {
+    ground: traveler.position,
+    height: 1.6,
+    heading: traveler.heading,
+    tilt: 0.1,
+    center: screen / 2.0,
+    focal_length: 0.55 * max(screen.x, screen.y),
+  }
+
+  Shot { camera: Camera(stance), visibility: 22.0, clearness: 0.0 }
 }

@@ -1,7 +1,7 @@
 // The canvas that fills the window behind everything else.
 import browser
 import ../game
-import ../picture/brush { Brush }
+import ../picture/brush { Brush, Shot }
 import ../picture/scenery { Scenery }
 import ../picture/shots
 import ../world/vector { Vector, at }
@@ -27,9 +27,16 @@ fn animate(canvas: HTMLCanvasElement) {
   pen = canvas.get_context("2d") else return
   loop {
     fit(canvas, pen)
-    shot = shots.opening(game.valley.village, @screen, game.time)
-    @scenery.paint(Brush { pen, shot }, @screen, game.valley, game.time)
+    brush = Brush { pen, shot: current_shot() }
+    @scenery.paint(brush, @screen, game.valley, game.journey.footfalls, game.time)
     _ = await Window.next_frame()
+  }
+}
+
+fn current_shot() -> Shot {
+  match game.phase {
+    :title => shots.opening(game.valley.village, @screen, game.time)
+    :walking | :paused | :ended => shots.whiteout(game.journey.traveler, @screen)
   }
 }
 

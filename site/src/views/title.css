@@ -1,0 +1,27 @@
+/* The storm rolls in from the side that the words are on. */
+.title {
+  display: flex;
+  overflow-y: auto;
+  padding: 1.5rem clamp(1.25rem, 6vw, 7rem);
+  background: linear-gradient(97deg, var(--fog) 16rem, rgb(245 247 250 / 0.94) 33rem, rgb(245 247 250 / 0.45) 42rem, transparent 54rem);
+}
+
+.words { display: grid; gap: 1.3rem; max-width: 26rem; margin-block: auto }
+
+h1 { font-size: clamp(2.6rem, min(6vw, 10vh), 4.6rem); font-weight: 400; line-height: 0.98; letter-spacing: -0.02em }
+h1 small { font-size: 0.55em; font-style: italic; color: var(--faint-ink); letter-spacing: 0 }
+h1 small::after { content: ""; display: block }
+
+.lead { font-size: 1.12rem; line-height: 1.45 }
+.primary { padding: 0.7rem 2.2rem; font-size: 1.15rem; height: auto }
+.row { --gap: 1.2rem }
+.advice { display: inline-flex; gap: 0.45rem; align-items: center; color: var(--faint-ink); font-style: italic }
+
+@media (orientation: portrait) {
+  .title {
+    padding-top: 27vh;
+    background: linear-gradient(transparent 20vh, rgb(245 247 250 / 0.94) 34vh, var(--fog) 50vh) local;
+  }
+
+  .words { margin: auto; gap: 1rem }
+}
