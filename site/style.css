@@ -24,6 +24,8 @@ main {
   color: var(--ink);
 }
 
+:where(h1, h2, p, ul, dl, dd, figure) { margin: 0 }
+
 .layer {
   position: absolute;
   inset: 0;

@@ -12,6 +12,7 @@ pub var phase = Phase.title
 pub var number: Number = 1
 pub live valley = Valley(@number)
 pub var journey = Journey(@valley.start)
+pub var walks_begun = 0
 
 // The seconds spent on the title, or since the walk ended.
 pub var lingered = 0.0
@@ -22,6 +23,7 @@ pub live time = @journey.time + @lingered
 pub fn set_out(chosen: Number) {
   @number = chosen
   @journey = Journey(@valley.start)
+  @walks_begun += 1
   @lingered = 0.0
   enter(:walking)
 }

@@ -48,8 +48,9 @@ pub fn Mixer.new(rate: F64) -> Mixer {
 }
 
 // Fades out, and then starts this scene from the latest cue.
-pub fn Mixer.play(edit self, scene: Scene) {
+pub fn Mixer.play(edit self, scene: Scene, cue: Cue) {
   @scene = scene
+  @cue = cue
   @is_changing_scene = true
 }
 
@@ -105,13 +106,16 @@ fn Mixer.start_scene(edit self) {
 // jerk in her speed would be heard as a warble in pitch.
 fn Mixer.advance(edit self, seconds: F64) {
   time = @now.time + seconds
-  share = 1.0 - (-seconds / 0.05).exp()
   @now.time = time
+  @steps.retain(step => step.ends_at > time)
+
+  // While a scene fades out, the cue is already for the next one.
+  if @is_changing_scene { return }
+  share = 1.0 - (-seconds / 0.05).exp()
   @now.listener.heading += (@cue.listener.heading - @now.listener.heading) * share
   @eased_position = @eased_position.part_way(@cue.listener.position, share)
   @now.listener.position = @now.listener.position.part_way(@eased_position, share)
   @storm += (@cue.storm - @storm) * share
-  @steps.retain(step => step.ends_at > time)
 }
 
 // Leaves an ordinary sample alone, and rounds off one that's loud.

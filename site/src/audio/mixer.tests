@@ -12,7 +12,7 @@ data Heard { left: List<F64> = [], right: List<F64> = [] }
 // Like the page, this sends a cue about sixty times a second.
 fn listen(scene: Scene, seconds: F64, cue_at: fn(F64) -> Cue) -> Heard {
   var mixer = Mixer(rate), heard = Heard {}, block = List.filled(256, F32(0.0))
-  mixer.play(scene)
+  mixer.play(scene, cue_at(0.0))
   while F64(heard.left.size) < seconds * rate {
     if heard.left.size % 512 == 0 { mixer.follow(cue_at(F64(heard.left.size) / rate)) }
     mixer.fill(edit block)
@@ -152,4 +152,20 @@ test "a stale cue adds no stroke, and stalled sound catches up with the page" {
   // The page is suddenly five seconds ahead, so the next peal arrives at 5 and not at 10.
   stalled = listen(church, 6.0, time => Cue { time: if time > 4.5 { time + 5.0 } else { time } })
   expect (onsets(stalled.left).last() else 0.0).is_near(5.0, 0.03)
+}
+
+test "a pause fades a bell out at its own pitch" {
+  var mixer = Mixer(rate), block = List.filled(256, F32(0.0)), wave = List<F64>()
+  mixer.play(alone(:school_bell, at(0.0, 230.0)), Cue {
+    listener: Listener { position: at(0.0, 200.0) },
+  })
+
+  for count in 0..100 {
+    if count == 75 { mixer.play(Scene {}, Cue {}) }
+    mixer.fill(edit block)
+    for frame in 0..128 { wave.push(F64(block[2 * frame])) }
+  }
+
+  expect strength(between(wave, 0.3, 0.34), 784.0) > 0.4 * strength(between(wave, 0.26, 0.3), 784.0)
+  expect rms(between(wave, 0.35, 0.4)) == 0.0
 }

@@ -12,7 +12,7 @@ import ./color
 
 // The same box of flakes, this many meters wide, is repeated all over the valley.
 const box = 14.0
-const most_flakes = 2200
+const most_flakes = 6000
 const ripples = 260
 
 pub type Snow { flakes: List<Point> }
@@ -33,7 +33,7 @@ pub fn Snow.paint_falling(self, brush: Brush, wind: Wind, time: F64) {
   velocity = above(toward(wind.bearing) * (9.0 * wind.strength), -1.1)
   brush.pen.stroke_style = color.white.mix(color.flake, storm).css()
   brush.pen.line_cap = :round
-  for i in 0..(F64(most_flakes) * (0.15 + 0.85 * storm)).to_int_clamped(0, @flakes.size) {
+  for i in 0..(F64(most_flakes) * (0.3 + 0.7 * storm)).to_int_clamped(0, @flakes.size) {
     flutter = vec3(0.0, 0.0, 0.12 * (1.7 * time + F64(i)).sin())
     blown = velocity * ((time + gust(time)) * (0.8 + 0.05 * F64(i % 9)))
     flake = nearest_copy(@flakes[i] + blown + flutter, camera.eye)

@@ -1,6 +1,12 @@
 // The first screen.
 import icons { Icon }
 import ../game
+import ../headphones
+
+fn set_out() {
+  headphones.put_on()
+  game.set_out(game.number)
+}
 
 pub view Title() {
   <section class="layer title">
@@ -11,7 +17,7 @@ pub view Title() {
         "Soon you'll see nothing at all. Turn your head, listen, and find your way by ear."
       </p>
       <div class="row">
-        <button class="primary" autofocus on.click={game.set_out(game.number)}>"Set out"</button>
+        <button class="primary" autofocus on.click={set_out()}>"Set out"</button>
         <span class="advice"><Icon name={icons.headphones}/>"Wear headphones"</span>
       </div>
     </div>

@@ -3,6 +3,7 @@ import icons { Icon }
 import widgets/dialog
 import ../controls { Control }
 import ../game
+import ../headphones
 import ../world/obstacles { Touch, touch_at }
 
 const turn_per_pixel = 0.25.to_radians()
@@ -71,12 +72,18 @@ view Pad(control: Control, label: Str, children: view()) {
   </button>
 }
 
+// A phone may have stopped the sound while the page was hidden.
+fn walk_on() {
+  headphones.put_on()
+  game.resume()
+}
+
 view Rest() {
-  <dialog.Dialog aria-label="Paused" on.close={game.resume()}>
+  <dialog.Dialog aria-label="Paused" on.close={walk_on()}>
     <h2>"You stop to rest"</h2>
     <p>"The valley will wait for you."</p>
     <div class="row">
-      <button class="primary" autofocus on.click={game.resume()}>"Walk on"</button>
+      <button class="primary" autofocus on.click={walk_on()}>"Walk on"</button>
     </div>
   </dialog.Dialog>
 }

@@ -1,0 +1,74 @@
+// Connects the game to the mixer on the browser's audio thread.
+import browser
+import sound
+import ./audio/mixer { Cue, Mixer, Scene }
+import ./game
+
+var audio: AudioContext? = none
+pub var has_failed = false
+
+// The mixer starts afresh whenever this changes.
+type Program = silence | walk(Int)
+
+live program: Program = match game.phase {
+  :walking | :ended => :walk(game.walks_begun)
+  :title | :paused => :silence
+}
+
+// A browser allows sound only after a click or a key press, so call this from one.
+pub action put_on() {
+  restart if running
+
+  if @audio is none and window.supports("AudioContext") { @audio = AudioContext() }
+  context = @audio else {
+    @has_failed = true
+    return
+  }
+
+  await context.resume() catch _ { @has_failed = true }
+}
+
+fn scene_of(program: Program) -> Scene {
+  match program {
+    :silence => Scene {}
+    :walk(_) => Scene { sources: game.valley.sources(), wind: game.valley.wind }
+  }
+}
+
+fn current_cue() -> Cue {
+  if @program is not :walk(_) { return Cue {} }
+  Cue {
+    time: game.time,
+    listener: game.journey.traveler,
+    footfall: game.journey.footfalls.last(),
+    storm: 1.0,
+  }
+}
+
+task play {
+  run while @audio is not none
+
+  context = @audio else return
+  rate = context.sample_rate
+  var (node, kept) = await sound.keep(context, () => Mixer(rate), Mixer.fill, channels: 2) else {
+    @has_failed = true
+    return
+  }
+
+  node.connect(context.destination)
+
+  var playing = Program.silence
+  loop {
+    cue = current_cue()
+    if playing != @program {
+      playing = @program
+      scene = scene_of(playing)
+      await kept.run((edit it) => it.play(scene, cue))
+    } else if playing is :walk(_) {
+      await kept.run((edit it) => it.follow(cue))
+    }
+
+    // This doesn't wait for a frame, as a hidden tab gets none and would never fall silent.
+    await until @program != playing or (playing is :walk(_) and game.time != cue.time)
+  }
+}

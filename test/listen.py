@@ -1,0 +1,130 @@
+#!/usr/bin/env python3
+"""Plays the built page in Chromium, and listens to what it sends to the headphones.
+
+Page tests never run the audio thread, so this is what shows that the game is wired to the mixer.
+"""
+import functools
+import http.server
+import json
+import os
+import shutil
+import subprocess
+import sys
+import tempfile
+import threading
+import time
+
+# This runs before the page, and taps whatever it connects to the speakers.
+TAP = """
+const connect = AudioNode.prototype.connect;
+const ears = [];
+AudioNode.prototype.connect = function (target) {
+  const splitter = connect.call(this, new ChannelSplitterNode(this.context));
+  for (const side of [0, 1]) {
+    ears[side] = connect.call(splitter, new AnalyserNode(this.context, { fftSize: 8192 }), side);
+  }
+  return connect.call(this, target);
+};
+window.loudness = side => {
+  const wave = new Float32Array(8192);
+  ears[side]?.getFloatTimeDomainData(wave);
+  return Math.sqrt(wave.reduce((sum, sample) => sum + sample * sample, 0) / wave.length);
+};
+"""
+
+
+class Browser:
+    """One tab of a headless Chromium, driven through its debugging pipe."""
+
+    def __init__(self, program, profile):
+        flags = ["--headless", "--no-sandbox", "--remote-debugging-pipe", "--window-size=800,600"]
+        self.process = subprocess.Popen(
+            ["sh", "-c", 'exec "$@" 3<&0 4>&1 >/dev/null 2>&1', "sh", program, *flags,
+             "--disable-background-networking", f"--user-data-dir={profile}"],
+            stdin=subprocess.PIPE, stdout=subprocess.PIPE)
+        self.calls, self.session = 0, {}
+        target = self.call("Target.createTarget", url="about:blank")
+        self.session = self.call("Target.attachToTarget", flatten=True, **target)
+        self.call("Page.enable")
+        self.call("Page.addScriptToEvaluateOnNewDocument", source="{" + TAP + "}")
+
+    def call(self, method, **params):
+        self.calls += 1
+        message = {"id": self.calls, "method": method, "params": params, **self.session}
+        self.process.stdin.write(json.dumps(message).encode() + b"\0")
+        self.process.stdin.flush()
+        while (reply := self.receive()).get("id") != self.calls:
+            pass
+        return reply["result"]
+
+    def receive(self):
+        reply = bytearray()
+        while (byte := self.process.stdout.read(1)) != b"\0":
+            if not byte:
+                sys.exit("Chromium has gone")
+            reply += byte
+        return json.loads(reply)
+
+    def run(self, script):
+        reply = self.call("Runtime.evaluate", expression=script, userGesture=True,
+                          returnByValue=True, awaitPromise=True)
+        return reply["result"].get("value")
+
+    def click(self, label):
+        button = f"[...document.querySelectorAll('button')].find(b => b.innerText.includes({label!r}))"
+        eventually(f"there's a button for {label}", lambda: self.run(f"!!{button}"))
+        self.run(f"{button}.click()")
+
+    def hears(self, condition):
+        return lambda: condition(*self.run("[loudness(0), loudness(1)]"))
+
+    def close(self):
+        self.process.stdin.close()
+        self.process.wait()
+
+
+def eventually(what, condition, seconds=30):
+    deadline = time.monotonic() + seconds
+    while not condition():
+        if time.monotonic() > deadline:
+            sys.exit(f"failed: {what}")
+        time.sleep(0.05)
+    print(f"ok: {what}")
+
+
+def play(browser):
+    sound = browser.hears(lambda left, right: min(left, right) > 0.003 and left + right > 0.025)
+    silence = browser.hears(lambda left, right: left == right == 0)
+    browser.click("Set out")
+    eventually("something louder than the wind is heard", sound)
+    browser.click("Pause")
+    eventually("a pause is silent", silence)
+    browser.click("Walk on")
+    eventually("the sound comes back", sound)
+
+
+class QuietHandler(http.server.SimpleHTTPRequestHandler):
+    def log_message(self, *_):
+        pass
+
+
+def main():
+    program = os.environ.get("CHROME_PATH") or shutil.which("chromium")
+    if not program:
+        with open(os.environ["SKIP_FILE"], "w") as reason:
+            reason.write("Chromium isn't installed")
+        return
+    handler = functools.partial(QuietHandler, directory=os.environ["SITE"])
+    server = http.server.ThreadingHTTPServer(("127.0.0.1", 0), handler)
+    threading.Thread(target=server.serve_forever, daemon=True).start()
+    with tempfile.TemporaryDirectory(ignore_cleanup_errors=True) as profile:
+        browser = Browser(program, profile)
+        try:
+            browser.call("Page.navigate", url=f"http://127.0.0.1:{server.server_port}/?valley=1")
+            play(browser)
+        finally:
+            browser.close()
+
+
+if __name__ == "__main__":
+    main()
