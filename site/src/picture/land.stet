@@ -81,8 +81,8 @@ fn groves(edit rng: Rng, village: Village) -> List<Fir> {
     middle = on_ellipse(tau * rng.float(), 0.9 * rng.float().sqrt())
     for _ in 0..5 {
       foot = middle + toward(tau * rng.float()) * (18.0 * rng.float())
-      has_room = village.roads.all(each => each.distance_to(foot) > 9.0)
-        and sites.all(site => site.distance_to(foot) > 24.0)
+      has_room =
+        village.distance_to_road(foot) > 9.0 and sites.all(site => site.distance_to(foot) > 24.0)
       if has_room {
         firs.push(Fir { foot: above(foot, 0.0), height: 8.0 + 6.0 * rng.float() })
       }

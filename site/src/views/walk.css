@@ -52,3 +52,7 @@ footer {
 @media (hover: none), (max-width: 600px), (max-height: 480px) {
   .keys { display: none }
 }
+
+@media (orientation: landscape) and (max-height: 480px) {
+  footer { left: 45vw; bottom: 0.5rem; gap: 0.3rem }
+}

@@ -5,6 +5,7 @@ import ../controls { Control }
 import ../game
 import ../headphones
 import ../world/obstacles { Touch, touch_at }
+import ./village_map { VillageMap }
 
 const turn_per_pixel = 0.25.to_radians()
 
@@ -17,6 +18,7 @@ pub view Walk() {
       <h1>"Valley {game.number}"</h1>
       <button class="ghost" on.click={game.pause()}><Icon name={icons.pause}/>"Pause"</button>
     </header>
+    <VillageMap/>
     <footer>
       <p class="feeling" role="status">{feeling(@touch)}</p>
       <div class="pads">

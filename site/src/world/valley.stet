@@ -51,7 +51,7 @@ pub fn Valley.new(number: Number) -> Valley {
 fn is_lost(village: Village, position: Vector) -> Bool {
   outwardness(position) < 0.85
     and 260.0 < position.distance_to(village.inn) < 380.0
-    and village.roads.all(road => road.distance_to(position) > 25.0)
+    and village.distance_to_road(position) > 25.0
     and Place.all.all(place => village.site(place).distance_to(position) > 60.0)
     and village.cottages.all(site => site.distance_to(position) > 25.0)
 }

@@ -48,6 +48,10 @@ pub fn Village.ground_at(self, point: Vector) -> Ground {
   if @roads.any(road => road.covers(point)) { :road } else { :snow }
 }
 
+pub fn Village.distance_to_road(self, point: Vector) -> F64 {
+  @roads.map(road => road.distance_to(point)).min() else F64.infinity()
+}
+
 // This is 0 in the middle of the valley, and 1 where the mountains begin.
 pub fn outwardness(point: Vector) -> F64 { (point.x / half_width).hypot(point.y / half_height) }
 
@@ -106,7 +110,7 @@ pub fn Village.lay_out(edit rng: Rng) -> Village {
 fn Village.build_cottages(edit self, edit rng: Rng) {
   for attempt in 0..24 {
     site = beside(@roads[attempt % @roads.size], 0.15 + 0.7 * rng.float(), either_sign(edit rng))
-    has_room = @roads.all(road => road.distance_to(site) > 15.0)
+    has_room = @distance_to_road(site) > 15.0
       and Place.all.all(place => @site(place).distance_to(site) > 36.0)
       and @cottages.all(other => other.distance_to(site) > 24.0)
     if has_room { @cottages.push(site) }

@@ -1,0 +1,9 @@
+.emblem {
+  fill: #fffdf7;
+  stroke: currentColor;
+  stroke-width: 2;
+  stroke-linecap: round;
+  stroke-linejoin: round;
+}
+
+.emblem-inn { fill: #ffdf9e; stroke: var(--scarf) }

@@ -1,0 +1,39 @@
+figure {
+  --paper: #fbf6e9;
+  position: absolute;
+  inset: auto auto 1.3rem 1.3rem;
+  width: min(50vw - 11rem, 36rem, 88vh);
+  border-radius: 3px 8px 4px 6px;
+  color: #54452f;
+  rotate: -1.5deg;
+  box-shadow: 0 1px 2px rgb(70 85 120 / 0.2), 0 10px 30px rgb(70 85 120 / 0.14), inset 0 0 40px rgb(190 160 100 / 0.16);
+
+  /* These are the creases where it was folded. */
+  background:
+    linear-gradient(90deg, transparent 46%, rgb(120 95 50 / 0.07) 50%, transparent 50.2%),
+    linear-gradient(transparent 45%, rgb(120 95 50 / 0.06) 50%, transparent 50.2%),
+    var(--paper);
+}
+
+.sheet { display: block; width: 100%; fill: none; stroke-linecap: round; stroke-linejoin: round }
+figcaption { padding: 0 0.8rem 0.6rem; color: inherit; font-size: 0.85rem; font-style: italic; line-height: 1.3; text-align: center }
+
+.mountain { stroke: #b9a988; stroke-width: 1.6 }
+.verge { stroke: #8d7a58; stroke-width: 9 }
+.road { stroke: #f1e6cb; stroke-width: 6 }
+.cottage { stroke: #a3916d; stroke-width: 1.4 }
+.arrow { stroke: currentColor; stroke-width: 2 }
+.wind { stroke: #4a6fa5 }
+
+text { fill: currentColor; stroke: var(--paper); stroke-width: 5; paint-order: stroke; font-size: 21px; text-anchor: middle }
+tspan { font-size: 18px; font-style: italic; font-weight: 400 }
+.place text { font-weight: 600 }
+.place-inn { color: var(--scarf) }
+
+@media (orientation: portrait) {
+  figure { inset: 3.8rem 0 auto; width: min(94vw, 50vh); margin-inline: auto; rotate: -0.8deg }
+}
+
+@media (orientation: landscape) and (max-height: 480px) {
+  figure { inset: auto auto 0.5rem 0.8rem; width: min(42vw, 92vh) }
+}

@@ -1,0 +1,86 @@
+// The rough map that she carries. It never shows where she is.
+import math { tau }
+import ../game
+import ../world/sketch { compass_name, to_map }
+import ../world/vector { at, toward }
+import ../world/village { Place, Village, half_height, half_width }
+import ../world/wind { Wind }
+import ./drawing { Emblem, polyline, signature }
+
+const width = 700.0
+const height = 520.0
+
+pub view VillageMap() {
+  <figure>
+    <svg
+      class="sheet"
+      viewBox="{-width / 2.0} {-height / 2.0} {width} {height}"
+      role="group"
+      aria-label="Village map"
+    >
+      <Mountains/>
+      <Plan village={game.valley.village}/>
+      <Compass wind={game.valley.wind}/>
+    </svg>
+    <figcaption>
+      "With the snow in your face, you're facing {compass_name(game.valley.wind.upwind())}."
+    </figcaption>
+  </figure>
+}
+
+view Mountains() {
+  for i in 0..40 {
+    way = toward(tau * F64(i) / 40.0)
+    peak = to_map(at(way.x * (half_width + 22.0), way.y * (half_height + 27.0)))
+    <path
+      class="mountain"
+      transform="translate({peak.x} {peak.y}) scale({0.8 + 0.15 * F64(i * 7 % 4)})"
+      d="M-14 7-1-10 13 7M-1-10 2-1-1 4"
+    />
+  }
+}
+
+view Plan(village: Village) {
+  lines = village.roads.map(road => polyline(road.points.map(to_map)))
+
+  for i, line in lines key i { <polyline class="verge" points={line}/> }
+  for i, line in lines key i { <polyline class="road" points={line}/> }
+  for i, site in village.cottages key i {
+    spot = to_map(site)
+    <path class="cottage" transform="translate({spot.x} {spot.y})" d="M-5 5V-1L0-6 5-1V5Z"/>
+  }
+  for place in Place.all {
+    spot = to_map(village.site(place))
+    <g class="place place-{place.name}" transform="translate({spot.x} {spot.y})">
+      <Emblem place={place}/>
+      <text y={label_height(village, place)}>
+        "{place.title} " <tspan x="0" dy="17">{signature(place)}</tspan>
+      </text>
+    </g>
+  }
+}
+
+// A name goes below its building, unless it would cover less of the roads above.
+fn label_height(village: Village, place: Place) -> F64 {
+  (site, offset) = (village.site(place), at(0.0, 35.0))
+  if village.distance_to_road(site + offset) > village.distance_to_road(site - offset) {
+    -56.0
+  } else {
+    29.0
+  }
+}
+
+view Compass(wind: Wind) {
+  <g transform="translate(-305 -200)">
+    <path class="arrow" d="M0 26V-16M-7-5 0-16 7-5M-9 12H9"/>
+    <text y="-23">"N"</text>
+  </g>
+  <g transform="translate(298 -195)">
+    <path
+      class="arrow wind"
+      transform="rotate({wind.bearing.to_degrees().round()})"
+      d="M0 22Q5 11 0 2T0-22M-8-12 0-22 7-11M-11 18Q-7 10-11 0M11 18Q15 10 11 0"
+    />
+    <text y="-28">"wind"</text>
+  </g>
+}
