@@ -1,6 +1,14 @@
-// Helpers that read positions back from the page's drawings.
-import test_tabs { BrowserTab, css }
+// Helpers for page tests, which read positions back from the page's drawings.
+import test_tabs { BrowserTab, css, open_tab }
 import ./world/vector { Vector, at }
+
+pub fn set_out_seeing_sounds() -> BrowserTab {
+  tab = open_tab("/?valley=1")
+  tab.set_frame_rate(10)
+  tab.click("Set out")
+  tab.click("See the sounds")
+  tab
+}
 
 fn pair(text: Str, separator: u8) -> Vector? {
   (x, y) = text.cut(separator)

@@ -6,4 +6,4 @@
   stroke-linejoin: round;
 }
 
-.emblem-inn { fill: #ffdf9e; stroke: var(--scarf) }
+.emblem-fiddle { fill: #ffdf9e; stroke: var(--scarf) }

@@ -52,9 +52,9 @@ view Plan(village: Village) {
   for place in Place.all {
     spot = to_map(village.site(place))
     <g class="place place-{place.name}" transform="translate({spot.x} {spot.y})">
-      <Emblem place={place}/>
+      <Emblem voice={place.voice}/>
       <text y={label_height(village, place)}>
-        "{place.title} " <tspan x="0" dy="17">{signature(place)}</tspan>
+        "{place.voice.title} " <tspan x="0" dy="17">{signature(place.voice)}</tspan>
       </text>
     </g>
   }

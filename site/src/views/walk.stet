@@ -5,6 +5,7 @@ import ../controls { Control }
 import ../game
 import ../headphones
 import ../world/obstacles { Touch, touch_at }
+import ./sound_ring
 import ./village_map { VillageMap }
 
 const turn_per_pixel = 0.25.to_radians()
@@ -16,9 +17,11 @@ pub view Walk() {
     <Gaze/>
     <header>
       <h1>"Valley {game.number}"</h1>
+      <sound_ring.Switch/>
       <button class="ghost" on.click={game.pause()}><Icon name={icons.pause}/>"Pause"</button>
     </header>
     <VillageMap/>
+    if sound_ring.is_shown { <sound_ring.Ring/> }
     <footer>
       <p class="feeling" role="status">{feeling(@touch)}</p>
       <div class="pads">

@@ -9,12 +9,12 @@ pub const half_width = 300.0
 pub const half_height = 200.0
 
 // The radius is of the ground that its walls keep her out of.
-pub table Place | title: Str | voice: Voice | radius: F64 {
-  church        | "Church"   | :church_bell | 13.0
-  chapel        | "Chapel"   | :chapel_bell | 8.0
-  school        | "School"   | :school_bell | 10.0
-  mill          | "Mill"     | :mill        | 7.0
-  inn           | "Inn"      | :fiddle      | 12.0
+pub table Place | voice: Voice | radius: F64 {
+  church        | :church_bell | 13.0
+  chapel        | :chapel_bell | 8.0
+  school        | :school_bell | 10.0
+  mill          | :mill        | 7.0
+  inn           | :fiddle      | 12.0
 }
 
 // The inn is what she's looking for, so it doesn't count as something to steer by.

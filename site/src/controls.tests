@@ -1,0 +1,82 @@
+// These read her heading from where the ring shows the wind, and her walking from the chapel's
+// bell.
+import test_tabs { BrowserTab, css, wait }
+import ./reading { position_of, set_out_seeing_sounds }
+
+with test_tabs
+
+fn wind_angle(tab: BrowserTab) -> F64 {
+  transform = tab.attribute(css(".windward"), "transform") else ""
+  transform.replace("rotate(", "").replace(")", "").to_float() else panic("it isn't rotated")
+}
+
+fn is_still(tab: BrowserTab) -> Bool {
+  before = position_of(tab, ".sound-chapel_bell")
+  wait(500ms)
+  position_of(tab, ".sound-chapel_bell") == before
+}
+
+// In the first valley she starts facing 251.5 degrees, and the wind is from 90.
+const first_angle = -161.5
+
+test "a key turns her 100 degrees a second, until it's let go" {
+  tab = set_out_seeing_sounds()
+  tab.set_frame_rate(50)
+  wait(500ms)
+  expect wind_angle(tab) == first_angle
+  tab.key_down("left")
+  wait(1s)
+  tab.key_up("left")
+  expect wind_angle(tab).is_near(first_angle + 100.0, 6.0) and is_still(tab)
+}
+
+test "two keys for one control hold it until both are up, and opposite keys cancel" {
+  tab = set_out_seeing_sounds()
+  tab.key_down("up")
+  tab.key_down("w")
+  tab.key_up("up")
+  expect not is_still(tab)
+  tab.key_down("s")
+  expect is_still(tab)
+}
+
+test "dragging turns her, and moving the mouse afterward doesn't" {
+  tab = set_out_seeing_sounds()
+  tab.point_at(css("div.gaze"), 1100.0, 300.0)
+  tab.pointer_down()
+  tab.point_at(css("div.gaze"), 900.0, 300.0)
+  tab.pointer_up()
+  tab.point_at(css("div.gaze"), 1000.0, 300.0)
+  expect wind_angle(tab) == first_angle + 50.0
+}
+
+test "one finger walks while another turns, and an interrupted touch stops her" {
+  tab = set_out_seeing_sounds()
+  tab.finger_down("Walk", 20.0, 20.0)
+  tab.finger_down(css("div.gaze"), 1100.0, 300.0, finger: 2)
+  tab.finger_move(css("div.gaze"), 940.0, 300.0, finger: 2)
+  expect wind_angle(tab).is_near(first_angle + 40.0, 1.0) and not is_still(tab)
+  tab.cancel_touch()
+  expect is_still(tab)
+}
+
+test "letting go of Walk somewhere else still stops her" {
+  tab = set_out_seeing_sounds()
+  tab.hover("Walk")
+  tab.pointer_down()
+  tab.point_at(css("div.gaze"), 1000.0, 300.0)
+  expect not is_still(tab)
+  tab.pointer_up()
+  expect is_still(tab)
+}
+
+test "a pause lets go of the keys, and stops the bells' clock" {
+  tab = set_out_seeing_sounds()
+  tab.key_down("up")
+  wait(1s)
+  tab.click("Pause")
+  wait(3s)
+  tab.click("Walk on")
+  expect tab.count(css(".sound-church_bell .struck")) == 1
+  expect is_still(tab)
+}
