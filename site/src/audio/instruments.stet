@@ -1,5 +1,5 @@
 // Synthesizes each voice of the valley.
-import ../world/bell { Bell }
+import ../world/bell { Bell, round_ms }
 import ../world/voice { Voice }
 import ./fiddle
 import ./noise { Noise }
@@ -39,8 +39,8 @@ table Partial   | pitch: F64 | level: F64 | decay: F64 {
 }
 
 fn peal(bell: Bell, hertz: F64) -> Recording {
-  var sound = Recording.silent(F64(bell.repeat_ms) / 1000.0), noise = Noise {}
-  gap = F64(bell.stroke_gap_ms) / 1000.0
+  var sound = Recording.silent(F64(round_ms) / 1000.0), noise = Noise {}
+  gap = F64(bell.gap_ms) / 1000.0
   for stroke_ms in bell.peal() {
     start = F64(stroke_ms) / 1000.0
     sound.puff(edit noise, start, 3200.0, 2.0, 0.012)

@@ -7,18 +7,18 @@ fn play(voice: Voice, seconds: F64) -> List<F64> {
 }
 
 test "each bell strikes its own count, rests, and strikes it again" {
-  expect onsets(play(:church_bell, 17.9)) == [0.0, 1.5, 3.0, 9.0, 10.5, 12.0]
-  expect onsets(play(:chapel_bell, 12.7)) == [0.0, 1.1, 6.4, 7.5]
-  expect onsets(play(:school_bell, 15.3))
-    == [0.0, 0.52, 1.04, 1.56, 2.08, 7.7, 8.22, 8.74, 9.26, 9.78]
+  expect onsets(play(:church_bell, 22.0)) == [0.0, 1.5, 3.0, 11.0, 12.5, 14.0]
+  expect onsets(play(:chapel_bell, 22.0)) == [4.8, 5.9, 15.8, 16.9]
+  expect onsets(play(:school_bell, 22.0))
+    == [7.4, 7.92, 8.44, 8.96, 9.48, 18.4, 18.92, 19.44, 19.96, 20.48]
 }
 
 test "the church's bell is the deepest, and the school's the highest" {
   church = play(:church_bell, 0.5)
   expect strength(church, 392.0) > 0.1
   expect brightness(church)
-    < brightness(play(:chapel_bell, 0.5))
-    < brightness(play(:school_bell, 0.5))
+    < brightness(play(:chapel_bell, 5.3))
+    < brightness(play(:school_bell, 7.9))
 }
 
 test "a step on the road is sharper and shorter than one in snow" {
@@ -29,7 +29,7 @@ test "a step on the road is sharper and shorter than one in snow" {
 
 test "every voice makes a sound, and none clips" {
   for voice in Voice.all {
-    wave = play(voice, 3.0)
+    wave = play(voice, 11.0)
     expect rms(wave) > 0.01 and wave.all(sample => sample.abs() <= 1.000001)
   }
 }

@@ -29,8 +29,11 @@ fn alone(voice: Voice, position: Vector, wind: Wind = Wind {}) -> Scene {
   Scene { sources: [Source { voice, motion: :fixed(position) }], wind }
 }
 
+// She starts to listen just as the scene's bell is struck, if it has one.
 fn stand(scene: Scene, seconds: F64, heading: F64 = 0.0, storm: F64 = 0.0) -> Heard {
-  listen(scene, seconds, time => Cue { time, listener: Listener { heading }, storm })
+  first_ms = scene.sources.filter_map(source => source.voice.bell).first()?.first_ms else 0
+  start = F64(first_ms) / 1000.0
+  listen(scene, seconds, time => Cue { time: start + time, listener: Listener { heading }, storm })
 }
 
 fn between(wave: [F64], from: F64, to: F64) -> [F64] {
@@ -75,8 +78,11 @@ test "turning her head moves a bell from one ear to the other, and dulls it when
   expect rms(facing.left).is_near(rms(facing.right), 1e-6)
   expect brightness(away.left) < 0.8 * brightness(facing.left)
 
-  turning =
-    listen(east, 2.0, time => Cue { time, listener: Listener { heading: min(time, 1.0) * pi } })
+  turning = listen(east, 2.0, time => Cue {
+    time: 4.8 + time,
+    listener: Listener { heading: min(time, 1.0) * pi },
+  })
+
   expect rms(between(turning.left, 1.3, 2.0)) > 2.0 * rms(between(turning.right, 1.3, 2.0))
 }
 
@@ -94,8 +100,11 @@ test "a passing sleigh's bells are sharp as it comes, and flat as it goes" {
 test "her own walking shifts a bell's pitch too" {
   // At 4.2 m/s, the bell's 784 Hz becomes 784 × (331 + 4.2) / 331.
   school = alone(:school_bell, at(0.0, 200.0))
-  heard =
-    listen(school, 1.1, time => Cue { time, listener: Listener { position: at(0.0, 4.2 * time) } })
+  heard = listen(school, 1.1, time => Cue {
+    time: 7.4 + time,
+    listener: Listener { position: at(0.0, 4.2 * time) },
+  })
+
   expect pitch_near(between(heard.left, 0.6, 1.1), 784) == 794
 }
 
@@ -149,14 +158,15 @@ test "a stale cue adds no stroke, and stalled sound catches up with the page" {
   stale = listen(church, 9.0, time => Cue { time: if 1.2 < time < 2.0 { 0.5 } else { time } })
   expect onsets(stale.left) == [1.0, 2.5, 4.0]
 
-  // The page is suddenly five seconds ahead, so the next peal arrives at 5 and not at 10.
-  stalled = listen(church, 6.0, time => Cue { time: if time > 4.5 { time + 5.0 } else { time } })
+  // The page is suddenly seven seconds ahead, so the next peal arrives at 5 and not at 12.
+  stalled = listen(church, 6.0, time => Cue { time: if time > 4.5 { time + 7.0 } else { time } })
   expect (onsets(stalled.left).last() else 0.0).is_near(5.0, 0.03)
 }
 
 test "a pause fades a bell out at its own pitch" {
   var mixer = Mixer(rate), block = List.filled(256, F32(0.0)), wave = List<F64>()
   mixer.play(alone(:school_bell, at(0.0, 230.0)), Cue {
+    time: 7.4,
     listener: Listener { position: at(0.0, 200.0) },
   })
 

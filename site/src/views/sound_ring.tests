@@ -23,7 +23,10 @@ test "each sound is named with its direction, and a bell's strokes are counted" 
   expect tab.name_of(css(".windward")) == "Wind, behind"
   expect tab.count(css(".sound-fiddle")) == 0
 
-  wait(4s)
+  wait(5500ms)
+  expect tab.count(css(".sound-chapel_bell .struck")) == 1
+  expect tab.count(css(".sound-school_bell .struck")) == 0
+  wait(4700ms)
   expect tab.count(css(".sound-church_bell .struck")) == 3
   expect tab.count(css(".sound-chapel_bell .struck")) == 2
   expect tab.count(css(".sound-school_bell .struck")) == 5

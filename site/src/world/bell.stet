@@ -1,10 +1,12 @@
-// The three bells, and when each one strikes. A bell rings the same peal over and over, so counting
-// its strokes says which bell it is.
+// The three bells, and when each one strikes. They take turns, round after round, and a bell's peal
+// never changes, so counting its strokes says which bell it is.
 
-pub table Bell | strokes: Int | stroke_gap_ms: Int | repeat_ms: Int {
-  church       | 3            | 1500               | 9000
-  chapel       | 2            | 1100               | 6400
-  school       | 5            | 520                | 7700
+pub const round_ms = 11000
+
+pub table Bell | strokes: Int | first_ms: Int | gap_ms: Int {
+  church       | 3            | 0             | 1500
+  chapel       | 2            | 4800          | 1100
+  school       | 5            | 7400          | 520
 }
 
 // No two bells have the same count.
@@ -12,19 +14,26 @@ claim every a: Bell {
   every b: Bell { a == b or a.strokes != b.strokes }
 }
 
-// When each stroke of a peal falls, in milliseconds from its start.
+// When each stroke of a peal falls, in milliseconds from the start of a round.
 pub fn Bell.peal(self) -> List<Int> {
-  claim result.size == @strokes and result[0] == 0
+  claim result.size == @strokes
 
-  // Strokes are never too close together to count.
-  claim every i in 1..result.size { result[i] - result[i - 1] >= 500 }
+  // Strokes are never too close together to count, or so far apart as to seem like two peals.
+  claim every i in 1..result.size { 500 <= result[i] - result[i - 1] <= 1500 }
 
-  // Two peals never run together, as the rest between them is over three times any gap within one.
-  claim every i in 1..result.size {
-    @repeat_ms - result[result.size - 1] > 3 * (result[i] - result[i - 1])
+  // A peal is over a second before the round is.
+  claim every stroke in result { 0 <= stroke < round_ms - 1000 }
+
+  List.filled_by(@strokes, i => @first_ms + i * @gap_ms)
+}
+
+// One bell has finished for over a second before another begins.
+pub proof fn bells_take_turns(earlier: Bell, later: Bell) {
+  require Int(earlier) < Int(later)
+
+  claim every a in earlier.peal() {
+    every b in later.peal() { a + 1000 < b }
   }
-
-  List.filled_by(@strokes, i => i * @stroke_gap_ms)
 }
 
 expect Bell.church.peal() == [0, 1500, 3000]

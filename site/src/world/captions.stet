@@ -1,7 +1,7 @@
 // What she hears, as facts to draw for someone who can't use headphones. A caption says no more
 // than the sound does, so it's as late as the sound, and it ends where the sound is lost in the
 // wind.
-import ./bell { Bell }
+import ./bell { Bell, round_ms }
 import ./hearing { Listener, audible_gain }
 import ./valley { Valley }
 import ./voice { Voice }
@@ -27,8 +27,9 @@ pub fn captions_for(valley: Valley, listener: Listener, time: F64) -> List<Capti
   captions
 }
 
-// The count is wiped a second before the next peal.
+// The count is wiped a second before the next peal. Strokes from before she set out don't count.
 fn strokes_so_far(bell: Bell, time: F64) -> Int {
-  elapsed_ms = (1000.0 * time + 1000.0).floor_mod(F64(bell.repeat_ms)) - 1000.0
-  bell.peal().count(stroke_ms => F64(stroke_ms) <= elapsed_ms)
+  wiped_ms = F64(bell.first_ms - 1000)
+  elapsed_ms = wiped_ms + (1000.0 * time - wiped_ms).floor_mod(F64(round_ms))
+  bell.peal().count(stroke_ms => 0.0 <= elapsed_ms - F64(stroke_ms) <= 1000.0 * time + 1.0)
 }

@@ -5,7 +5,7 @@ test "a far bell's strokes are counted as they arrive, and not as they're struck
   valley = Valley(1)
   listener = Listener { position: valley.village.church + at(-165.5, 0.0) }
   for (time, strokes) in [
-    (0.45, 0), (0.55, 1), (1.95, 1), (2.05, 2), (8.0, 3), (9.0, 0), (9.6, 1),
+    (0.45, 0), (0.55, 1), (1.95, 1), (2.05, 2), (10.0, 3), (11.0, 0), (11.6, 1),
   ] {
     church = captions_for(valley, listener, time)[0]
     expect church.voice == :church_bell and church.strokes == strokes
