@@ -1,6 +1,7 @@
 // Bells in the Whiteout: cross a snowbound valley by ear.
 import ./controls
 import ./game
+import ./views/ending { Ending }
 import ./views/landscape { Landscape }
 import ./views/title { Title }
 import ./views/walk { Walk }
@@ -22,7 +23,7 @@ view Page() {
     match game.phase {
       :title => <Title/>
       :walking | :paused => <Walk/>
-      :ended => <h1 class="layer">"You reach the inn"</h1>
+      :ended => <Ending/>
     }
   </main>
 }

@@ -1,15 +1,18 @@
 // The state of the game, and the only ways to change it.
 import ./controls
 import ./world/journey { Journey }
-import ./world/valley { Number, Valley }
+import ./world/valley { Number, Valley, last_number }
 
 // A longer gap between frames means that the device was asleep.
 const longest_frame = 2.0
+
+const clearing_seconds = 6.0
 
 pub type Phase = title | walking | paused | ended
 
 pub var phase = Phase.title
 pub var number: Number = 1
+pub live next_number: Number = @number % last_number + 1
 pub live valley = Valley(@number)
 pub var journey = Journey(@valley.start)
 pub var walks_begun = 0
@@ -19,6 +22,9 @@ pub var lingered = 0.0
 
 // The valley's clock, which the picture and the sound both go by.
 pub live time = @journey.time + @lingered
+
+// How far the snow has cleared, from 0 to 1.
+pub live clearness = if @phase == :ended { min(@lingered / clearing_seconds, 1.0) } else { 0.0 }
 
 pub fn set_out(chosen: Number) {
   @number = chosen
@@ -34,6 +40,10 @@ pub fn pause() {
 
 pub fn resume() {
   if @phase == :paused { enter(:walking) }
+}
+
+pub fn give_up() {
+  if @phase == :paused { enter(:ended) }
 }
 
 pub fn turn(angle: F64) {

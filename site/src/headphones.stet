@@ -41,7 +41,7 @@ fn current_cue() -> Cue {
     time: game.time,
     listener: game.journey.traveler,
     footfall: game.journey.footfalls.last(),
-    storm: 1.0,
+    storm: 1.0 - game.clearness,
   }
 }
 

@@ -1,6 +1,6 @@
 // Where the camera stands, and in what weather, for each part of the game.
 import ../world/hearing { Listener }
-import ../world/vector { Vector, at, toward }
+import ../world/vector { Vector, at, toward, turn_between }
 import ../world/village { Village }
 import ./brush { Shot }
 import ./camera { Camera, Stance }
@@ -37,4 +37,41 @@ pub fn whiteout(traveler: Listener, screen: Vector) -> Shot {
   }
 
   Shot { camera: Camera(stance), visibility: 22.0, clearness: 0.0 }
+}
+
+const overlook_distance = 900.0
+
+// The whole valley from the south, in the room that's left above the summary of her walk.
+pub fn overlook(screen: Vector) -> Camera {
+  room = screen.y * (if screen.x > screen.y { 0.85 } else { 0.64 })
+  focal_length = min(1.42 * screen.x, room / 0.47)
+  center = at(screen.x / 2.0, 0.7 * room - 0.02 * focal_length)
+  middle = Stance { ground: Vector {}, height: 0.0, heading: 0.0, tilt: 0.62, center, focal_length }
+  Camera(backed_off(middle, overlook_distance))
+}
+
+// The camera rises from her eyes to the overlook, as the progress goes from 0 to 1.
+pub fn clearing(traveler: Listener, screen: Vector, progress: F64) -> Shot {
+  first = whiteout(Listener { ..traveler, heading: turn_between(0.0, traveler.heading) }, screen)
+  from = first.camera.stance
+  to = backed_off(overlook(screen).stance, -overlook_distance)
+  eased = progress * progress * (3.0 - 2.0 * progress)
+
+  // It backs away slowly at first, while things are still close.
+  away = eased * eased * eased
+  var aim = from + (to - from) * eased
+  aim.ground = from.ground.part_way(to.ground, away)
+  Shot {
+    camera: Camera(backed_off(aim, overlook_distance * away)),
+    visibility: first.visibility + 12000.0 * away,
+    clearness: eased,
+  }
+}
+
+fn backed_off(stance: Stance, distance: F64) -> Stance {
+  Stance {
+    ..stance,
+    ground: stance.ground - toward(stance.heading) * (distance * stance.tilt.cos()),
+    height: stance.height + distance * stance.tilt.sin(),
+  }
 }

@@ -36,7 +36,10 @@ fn animate(canvas: HTMLCanvasElement) {
 fn current_shot() -> Shot {
   match game.phase {
     :title => shots.opening(game.valley.village, @screen, game.time)
-    :walking | :paused | :ended => shots.whiteout(game.journey.traveler, @screen)
+    :walking | :paused => shots.whiteout(game.journey.traveler, @screen)
+    :ended if Window.matches_media("(prefers-reduced-motion: reduce)") =>
+      shots.clearing(game.journey.traveler, @screen, 1.0)
+    :ended => shots.clearing(game.journey.traveler, @screen, game.clearness)
   }
 }
 

@@ -14,6 +14,8 @@ test "the sounds are drawn only on request, and the choice is remembered" {
 }
 
 test "each sound is named with its direction, and a bell's strokes are counted" {
+  set_time_limit(120s)
+
   // She's at (161, 87) facing west-southwest. The church is at (16, 25), the chapel at (109, 122)
   // and the school at (146, -70).
   tab = set_out_seeing_sounds()

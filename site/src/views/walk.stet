@@ -89,6 +89,7 @@ view Rest() {
     <p>"The valley will wait for you."</p>
     <div class="row">
       <button class="primary" autofocus on.click={walk_on()}>"Walk on"</button>
+      <button on.click={game.give_up()}>"Give up and see where I am"</button>
     </div>
   </dialog.Dialog>
 }

@@ -22,7 +22,7 @@ const backing_share = 0.5
 // In deep snow, a crosswind turns her away from it by up to this much for each meter.
 const veer_per_meter = 0.2.to_radians()
 
-// Within this distance of the inn's middle, she has her hand on its wall.
+// Within this distance of the inn's middle, she has reached it.
 pub const arrival_radius = 15.0
 
 // A long frame is cut into ticks no longer than this, so that she can't jump over a road.

@@ -1,0 +1,57 @@
+// The end of a walk, when the snow clears.
+import ../game
+import ../world/journey { Journey }
+import ./track { Track }
+
+pub view Ending() {
+  // The buttons appear under the finger that was tapping Walk, so they wait a moment.
+  live is_too_soon = game.lingered < 1.5
+
+  <section class="layer ending">
+    if game.clearness == 1.0 { <Track/> }
+    <div class="summary">
+      // The focus comes here and not to a button, so that a stray key can't skip the view.
+      <h1 tabindex="-1" autofocus>
+        if game.journey.has_arrived { "You reach the inn" } else { "The snow lifts at last" }
+      </h1>
+      <Figures journey={game.journey}/>
+      <div class="row">
+        <button class="primary" disabled={@is_too_soon} on.click={game.set_out(game.next_number)}>
+          "Next valley"
+        </button>
+        <button disabled={@is_too_soon} on.click={game.set_out(game.number)}>"Try again"</button>
+      </div>
+    </div>
+  </section>
+}
+
+view Figures(journey: Journey) {
+  here = journey.traveler.position
+
+  <dl>
+    <Figure label="Time" value={clock(journey.time)}/>
+    <Figure label="Walked" value={meters(journey.meters)}/>
+    <Figure label="By road" value={meters(journey.meters_on_road)}/>
+    if journey.has_arrived {
+      <Figure
+        label="As the crow flies"
+        value={meters(game.valley.start.position.distance_to(here))}
+      />
+    } else {
+      <Figure label="From the inn" value={meters(game.valley.village.inn.distance_to(here))}/>
+    }
+  </dl>
+}
+
+view Figure(label: Str, value: Str) {
+  <div><dt>{label}</dt><dd>{value}</dd></div>
+}
+
+fn meters(length: F64) -> Text { "{length.to_fixed(0)} m" }
+
+fn clock(seconds: F64) -> Text {
+  whole = seconds.round().to_int_clamped(0)
+  "{whole / 60}:{(whole % 60).zero_pad(2)}"
+}
+
+expect clock(59.7) == "1:00" and clock(125.2) == "2:05"

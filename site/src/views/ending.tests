@@ -1,0 +1,81 @@
+import test_tabs { BrowserTab, css, wait }
+import ../reading { points_of, position_of, set_out_seeing_sounds }
+import ../world/vector { Vector, at }
+
+with test_tabs
+
+// Drags her round until a sound is so many degrees to her right.
+fn face(tab: BrowserTab, sound: Str, degrees: F64) {
+  spot = position_of(tab, ".sound-{sound}")
+  angle = Vector {}.bearing_to(at(spot.x, -spot.y)).to_degrees()
+  tab.point_at(css("div.gaze"), 640.0, 100.0)
+  tab.pointer_down()
+  tab.point_at(css("div.gaze"), 640.0 + 4.0 * (angle - degrees), 100.0)
+  tab.pointer_up()
+}
+
+// By the map, the inn is 24 degrees to the right of the church. Near it, she follows the fiddle.
+fn walk_to_the_inn(tab: BrowserTab) {
+  tab.set_frame_rate(1)
+  face(tab, "church_bell", -24.0)
+  tab.key_down("up")
+  for _ in 0..60 {
+    wait(3s)
+    if tab.is_visible("You reach the inn") { break }
+    if tab.count(css(".sound-fiddle")) == 1 { face(tab, "fiddle", 0.0) }
+  }
+
+  tab.key_up("up")
+}
+
+fn figure(tab: BrowserTab, position: Int) -> F64 {
+  tab.texts(css("dd"))[position].replace(" m", "").to_float() else panic("it isn't in meters")
+}
+
+test "steering by the sounds gets her to the inn, and the snow clears to show her track" {
+  set_time_limit(120s)
+  tab = set_out_seeing_sounds()
+  walk_to_the_inn(tab)
+  expect tab.is_visible("You reach the inn")
+  figures = tab.texts(css("dd"))
+
+  // The inn's middle is 353 meters from the start, and she stops 15 short of that.
+  expect figure(tab, 3).is_near(338.0, 2.0)
+  expect figure(tab, 2) < figure(tab, 3) <= figure(tab, 1)
+
+  wait(8s)
+  track = points_of(tab, ".track.line")
+  expect track.first() == position_of(tab, ".start")
+  expect track[track.size - 1].distance_to(position_of(tab, ".name-inn")) < 25.0
+  sky = tab.color_at(css("canvas"), 2.0, 2.0)
+  expect sky.b > sky.r + 30
+  expect tab.texts(css("dd")) == figures
+}
+
+test "giving up shows how far she got, and trying again starts afresh" {
+  set_time_limit(120s)
+  tab = set_out_seeing_sounds()
+  tab.key_down("up")
+  wait(10s)
+  tab.key_up("up")
+  tab.click("Pause")
+  tab.click("Give up and see where I am")
+  wait(7s)
+
+  // That's ten seconds at 2.8 m/s, west-southwest, which is left and a little down the picture.
+  expect tab.texts(css("dl div"))
+    == ["Time 0:10", "Walked 28 m", "By road 0 m", "From the inn 327 m"]
+  moved = position_of(tab, ".finish") - position_of(tab, ".start")
+  expect -42.0 < moved.x < -34.0 and 4.0 < moved.y < 9.0
+
+  tab.click("Try again")
+  expect tab.is_visible("Valley 1")
+  tab.click("Pause")
+  tab.click("Give up and see where I am")
+  expect tab.texts(css("dl div"))
+    == ["Time 0:00", "Walked 0 m", "By road 0 m", "From the inn 353 m"]
+  expect tab.is_disabled("Next valley")
+  wait(2s)
+  tab.click("Next valley")
+  expect tab.is_visible("Valley 2")
+}

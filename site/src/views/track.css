@@ -1,0 +1,30 @@
+svg { font-size: clamp(11px, 1.9vmin, 17px); animation: appear 0.6s }
+
+text {
+  fill: currentColor;
+  stroke: rgb(255 255 255 / 0.9);
+  stroke-width: 4;
+  stroke-linejoin: round;
+  paint-order: stroke;
+  text-anchor: middle;
+}
+
+.track {
+  fill: none;
+  stroke-linecap: round;
+  stroke-linejoin: round;
+  stroke-dasharray: 1;
+  animation: retrace 4s ease-in-out;
+}
+
+.halo { stroke: rgb(255 255 255 / 0.8); stroke-width: 0.45em }
+.line { stroke: var(--scarf); stroke-width: 0.2em }
+
+.name { font-style: italic }
+.start, .name-inn { color: var(--scarf); font-weight: 700 }
+.start circle { fill: white; stroke: var(--scarf); stroke-width: 2.5 }
+.finish { fill: var(--scarf); stroke: white; stroke-width: 2; animation: appear 0.4s 3.8s backwards }
+
+@keyframes retrace {
+  from { stroke-dashoffset: 1 }
+}
