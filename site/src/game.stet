@@ -1,7 +1,9 @@
 // The state of the game, and the only ways to change it.
 import ./controls
+import ./world/guesses { Guess, add_guess }
 import ./world/journey { Journey }
 import ./world/valley { Number, Valley, last_number }
+import ./world/vector { Vector }
 
 // A longer gap between frames means that the device was asleep.
 const longest_frame = 2.0
@@ -15,6 +17,7 @@ pub var number: Number = 1
 pub live next_number: Number = @number % last_number + 1
 pub live valley = Valley(@number)
 pub var journey = Journey(@valley.start)
+pub var pencil_marks: List<Guess> = []
 pub var walks_begun = 0
 
 // The seconds spent on the title, or since the walk ended.
@@ -29,6 +32,7 @@ pub live clearness = if @phase == :ended { min(@lingered / clearing_seconds, 1.0
 pub fn set_out(chosen: Number) {
   @number = chosen
   @journey = Journey(@valley.start)
+  @pencil_marks = []
   @walks_begun += 1
   @lingered = 0.0
   enter(:walking)
@@ -48,6 +52,10 @@ pub fn give_up() {
 
 pub fn turn(angle: F64) {
   if @phase == :walking { @journey.turn(angle) }
+}
+
+pub fn guess(mark: Vector) {
+  add_guess(edit @pencil_marks, Guess { mark, truth: @journey.traveler.position })
 }
 
 fn enter(next: Phase) {

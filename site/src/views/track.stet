@@ -2,6 +2,7 @@
 import ../game
 import ../picture/camera { above }
 import ../picture/shots
+import ../world/guesses { Guess }
 import ../world/vector { Vector, at }
 import ../world/village { Place }
 import ./drawing { polyline }
@@ -26,9 +27,24 @@ pub view Track() {
     }
     <polyline class="track halo" points={line} pathLength="1"/>
     <polyline class="track line" points={line} pathLength="1"/>
+    for i, guess in game.pencil_marks key i { <Miss guess={guess}/> }
     <Pin class="start" spot={track[0]}><circle r="5"/><text y="-0.8em">"Start"</text></Pin>
     <Pin class="finish" spot={track[track.size - 1]}><circle r="5"/></Pin>
   </svg>
+}
+
+// Where she thought she was, tied to where she really was.
+view Miss(guess: Guess) {
+  (thought, truth) = (pixel(guess.place()), pixel(guess.truth))
+
+  <g class="miss">
+    <polyline points={polyline([thought, truth])}/>
+    <circle cx={truth.x} cy={truth.y} r="3"/>
+    <Pin spot={thought}>
+      <path d="M-5-5 5 5M5-5-5 5"/>
+      <text y="-0.8em">"{guess.error().to_fixed(0)} m off"</text>
+    </Pin>
+  </g>
 }
 
 view Pin(spot: Vector, children: view(), ...g) {

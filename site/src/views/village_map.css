@@ -5,7 +5,6 @@ figure {
   width: min(50vw - 11rem, 36rem, 88vh);
   border-radius: 3px 8px 4px 6px;
   color: #54452f;
-  rotate: -1.5deg;
   box-shadow: 0 1px 2px rgb(70 85 120 / 0.2), 0 10px 30px rgb(70 85 120 / 0.14), inset 0 0 40px rgb(190 160 100 / 0.16);
 
   /* These are the creases where it was folded. */
@@ -15,7 +14,7 @@ figure {
     var(--paper);
 }
 
-.sheet { display: block; width: 100%; fill: none; stroke-linecap: round; stroke-linejoin: round }
+.sheet { display: block; width: 100%; fill: none; stroke-linecap: round; stroke-linejoin: round; cursor: crosshair }
 figcaption { padding: 0 0.8rem 0.6rem; color: inherit; font-size: 0.85rem; font-style: italic; line-height: 1.3; text-align: center }
 
 .mountain { stroke: #b9a988; stroke-width: 1.6 }
@@ -24,6 +23,8 @@ figcaption { padding: 0 0.8rem 0.6rem; color: inherit; font-size: 0.85rem; font-
 .cottage { stroke: #a3916d; stroke-width: 1.4 }
 .arrow { stroke: currentColor; stroke-width: 2 }
 .wind { stroke: #4a6fa5 }
+.pencil { stroke: #8b96ab; stroke-width: 2 }
+.pencil:last-of-type { stroke: var(--ink); stroke-width: 3.2 }
 
 text { fill: currentColor; stroke: var(--paper); stroke-width: 5; paint-order: stroke; font-size: 21px; text-anchor: middle }
 tspan { font-size: 18px; font-style: italic; font-weight: 400 }
@@ -31,7 +32,7 @@ tspan { font-size: 18px; font-style: italic; font-weight: 400 }
 .place-inn { color: var(--scarf) }
 
 @media (orientation: portrait) {
-  figure { inset: 3.8rem 0 auto; width: min(94vw, 50vh); margin-inline: auto; rotate: -0.8deg }
+  figure { inset: 3.8rem 0 auto; width: min(94vw, 50vh); margin-inline: auto }
 }
 
 @media (orientation: landscape) and (max-height: 480px) {

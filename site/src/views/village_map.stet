@@ -10,6 +10,11 @@ import ./drawing { Emblem, polyline, signature }
 const width = 700.0
 const height = 520.0
 
+fn pencil_in(event: PointerEvent) {
+  if event.button != 0 { return }
+  game.guess(at((event.x / event.width - 0.5) * width, (event.y / event.height - 0.5) * height))
+}
+
 pub view VillageMap() {
   <figure>
     <svg
@@ -17,13 +22,23 @@ pub view VillageMap() {
       viewBox="{-width / 2.0} {-height / 2.0} {width} {height}"
       role="group"
       aria-label="Village map"
+      on.pointerdown={pencil_in(event)}
     >
       <Mountains/>
       <Plan village={game.valley.village}/>
       <Compass wind={game.valley.wind}/>
+      for i, guess in game.pencil_marks key i {
+        <path
+          class="pencil"
+          transform="translate({guess.mark.x} {guess.mark.y})"
+          d="M-8-9Q1-1 9 8M8-9Q-1 1-9 9"
+        />
+      }
     </svg>
     <figcaption>
       "With the snow in your face, you're facing {compass_name(game.valley.wind.upwind())}."
+      <br/>
+      "Tap the map to mark where you think you are."
     </figcaption>
   </figure>
 }

@@ -1,4 +1,4 @@
-import test_tabs { css, open_tab }
+import test_tabs { css, open_tab, wait }
 import ../reading { points_of, position_of }
 import ../world/valley { Valley }
 
@@ -29,4 +29,35 @@ test "the map's arrow points down the wind, and its caption names where that com
   expect Valley(1).wind.bearing.to_degrees() == 270.0
   expect tab.attribute(css(".wind"), "transform") == "rotate(270)"
   expect tab.has_text(css("figcaption"), "you're facing east.")
+}
+
+test "a pencil mark can be moved until she walks on, and is judged at the end" {
+  set_time_limit(120s)
+
+  tab = open_tab("/?valley=1")
+  tab.set_frame_rate(2)
+  tab.click("Set out")
+  for mark in [at(-200.0, 100.0), position_of(tab, ".place-church")] {
+    tab.point_at(css(".sheet"), mark.x, mark.y)
+    tab.pointer_down()
+    tab.pointer_up()
+    expect position_of(tab, ".pencil").distance_to(mark) < 1.0
+  }
+
+  tab.key_down("up")
+  wait(5s)
+  tab.click(css(".sheet"))
+  expect tab.count(css(".pencil")) == 2
+  tab.click("Pause")
+  tab.click("Give up and see where I am")
+  wait(7s)
+
+  // She was at (160.9, 87.3), and the church is at (15.8, 24.9).
+  expect tab.texts(css(".miss"))[0] == "158 m off"
+  tie = points_of(tab, ".line + .miss polyline")
+  expect tie[0].distance_to(position_of(tab, ".name-church")) < 2.0
+  expect tie[1] == position_of(tab, ".start")
+
+  tab.click("Try again")
+  expect tab.count(css(".pencil")) == 0
 }
