@@ -95,8 +95,15 @@ def eventually(what, condition, seconds=30):
 def play(browser):
     sound = browser.hears(lambda left, right: min(left, right) > 0.003 and left + right > 0.025)
     silence = browser.hears(lambda left, right: left == right == 0)
+    browser.click("Mill")
+    eventually("a lesson is heard", sound)
+    eventually("the lesson ends", silence)
     browser.click("Set out")
     eventually("something louder than the wind is heard", sound)
+
+    # At the first valley's start, the chapel is near and on her right, and the school on her left.
+    eventually("the chapel is on the right", browser.hears(lambda left, right: right > 0.02 + 1.3 * left))
+    eventually("the school is on the left", browser.hears(lambda left, right: left > 0.005 + 1.5 * right))
     browser.click("Pause")
     eventually("a pause is silent", silence)
     browser.click("Walk on")

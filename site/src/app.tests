@@ -31,3 +31,21 @@ test "Escape pauses and resumes, and hiding the tab pauses" {
   tab.show()
   expect tab.is_visible("Walk on")
 }
+
+test "one lesson plays at a time, until it ends or is pressed again" {
+  set_time_limit(120s)
+
+  tab = open_tab("/")
+  tab.set_frame_rate(1)
+  playing = css("[aria-pressed=true] small")
+  tab.click("Hear the chapel")
+  wait(3s)
+  tab.click("Hear the church")
+  wait(7s)
+  expect tab.texts(playing) == ["3 strokes"]
+  wait(1s)
+  expect tab.count(playing) == 0
+  tab.click("Hear the mill")
+  tab.click("Hear the mill")
+  expect tab.count(playing) == 0
+}

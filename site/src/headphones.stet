@@ -1,17 +1,23 @@
 // Connects the game to the mixer on the browser's audio thread.
 import browser
 import sound
+import ./audio/lesson { Lesson }
 import ./audio/mixer { Cue, Mixer, Scene }
 import ./game
+import ./world/voice { Voice }
 
 var audio: AudioContext? = none
 pub var has_failed = false
 
+// The sound that's being played by itself, on the title.
+pub var learning: Voice? = none
+
 // The mixer starts afresh whenever this changes.
-type Program = silence | walk(Int)
+type Program = silence | lesson(Voice) | walk(Int)
 
 live program: Program = match game.phase {
   :walking | :ended => :walk(game.walks_begun)
+  :title if @learning is some(voice) => :lesson(voice)
   :title | :paused => :silence
 }
 
@@ -28,15 +34,27 @@ pub action put_on() {
   await context.resume() catch _ { @has_failed = true }
 }
 
+// Plays one sound by itself, or stops it if it's playing.
+pub action toggle_lesson(voice: Voice) {
+  restart if running
+
+  put_on()
+  @learning = if @learning == voice { none } else { voice }
+  await sleep(Lesson(voice).length)
+  @learning = none
+}
+
 fn scene_of(program: Program) -> Scene {
   match program {
     :silence => Scene {}
+    :lesson(voice) => Lesson(voice).scene
     :walk(_) => Scene { sources: game.valley.sources(), wind: game.valley.wind }
   }
 }
 
 fn current_cue() -> Cue {
-  if @program is not :walk(_) { return Cue {} }
+  if @program is :silence { return Cue {} }
+  if @program is :lesson(voice) { return Cue { time: Lesson(voice).start } }
   Cue {
     time: game.time,
     listener: game.journey.traveler,

@@ -5,6 +5,7 @@ import ../world/road { Road }
 import ../world/sleigh { Sleigh }
 import ../world/vector { at, toward }
 import ../world/village { Ground, landmarks }
+import ./lesson { Lesson }
 import ./measure { brightness, onsets, rate, rms, strength }
 
 data Heard { left: List<F64> = [], right: List<F64> = [] }
@@ -178,4 +179,19 @@ test "a pause fades a bell out at its own pitch" {
 
   expect strength(between(wave, 0.3, 0.34), 784.0) > 0.4 * strength(between(wave, 0.26, 0.3), 784.0)
   expect rms(between(wave, 0.35, 0.4)) == 0.0
+}
+
+fn attend(voice: Voice) -> Heard {
+  shown = Lesson(voice)
+  listen(shown.scene, F64(shown.length.ms()) / 1000.0, time => Cue { time: shown.start + time })
+}
+
+test "a bell's lesson is one whole peal, and the sleigh's goes from left to right" {
+  for (voice, strokes) in [(Voice.church_bell, 3), (Voice.chapel_bell, 2), (Voice.school_bell, 5)] {
+    expect onsets(attend(voice).left).size == strokes
+  }
+
+  heard = attend(:sleigh)
+  expect rms(between(heard.left, 0.0, 3.0)) > 2.0 * rms(between(heard.right, 0.0, 3.0))
+  expect rms(between(heard.right, 6.0, 9.0)) > 2.0 * rms(between(heard.left, 6.0, 9.0))
 }

@@ -22,8 +22,13 @@ pub view Emblem(voice: Voice) {
   <path class="emblem emblem-{voice.name}" d={outline(voice)}/>
 }
 
-// How to know a place by ear.
+// How to know it by ear.
 pub fn signature(voice: Voice) -> Text {
   if voice.bell is some(bell) { return "{bell.strokes} strokes" }
-  if voice == :mill { "creaks" } else { "a fiddle" }
+  match voice {
+    :mill => "creaks"
+    :fiddle => "a fiddle"
+    :sleigh => "on a road"
+    else => "underfoot"
+  }
 }

@@ -17,6 +17,27 @@ h1 small::after { content: ""; display: block }
 .row { --gap: 1.2rem }
 .advice { display: inline-flex; gap: 0.45rem; align-items: center; color: var(--faint-ink); font-style: italic }
 
+.lessons { display: grid; grid-template-columns: repeat(3, 1fr); gap: 0.45rem }
+.lessons p { grid-column: 1 / -1; align-items: start; min-height: 2lh; font-size: 0.92rem; line-height: 1.2 }
+.lessons svg { flex: none; width: 2.2rem; height: 2.2rem }
+.lessons small { display: block; color: var(--faint-ink); font-style: italic; white-space: nowrap }
+
+.lessons button {
+  display: flex;
+  gap: 0.35rem;
+  align-items: center;
+  padding: 0.5rem 0.4rem;
+  border: 1px solid #d3dbea;
+  border-radius: var(--radius);
+  background: rgb(255 255 255 / 0.85);
+  line-height: 1.15;
+  text-align: start;
+  cursor: pointer;
+}
+
+.lessons button:hover { border-color: var(--faint-ink) }
+.lessons button[aria-pressed="true"] { border-color: var(--scarf); color: var(--scarf) }
+
 @media (orientation: portrait) {
   .title {
     padding-top: 27vh;
