@@ -49,3 +49,29 @@ test "one lesson plays at a time, until it ends or is pressed again" {
   tab.click("Hear the mill")
   expect tab.count(playing) == 0
 }
+
+test "a link names its valley, and one that doesn't exist gives the first" {
+  set_time_limit(120s)
+
+  tab = open_tab("/?valley=412")
+  tab.click("Set out")
+  expect tab.is_visible("Valley 412")
+  for number in ["0", "1000", "snow"] {
+    tab.visit("/?valley={number}")
+    tab.click("Set out")
+    expect tab.is_visible("Valley 1") and tab.address() == "/?valley=1"
+  }
+}
+
+test "the first valley comes after the last, and a reload stays there" {
+  tab = open_tab("/?valley=999")
+  tab.set_frame_rate(2)
+  tab.click("Set out")
+  tab.click("Pause")
+  tab.click("Give up and see where I am")
+  wait(3s)
+  tab.click("Next valley")
+  tab.reload()
+  tab.click("Set out")
+  expect tab.is_visible("Valley 1")
+}

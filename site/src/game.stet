@@ -1,4 +1,5 @@
 // The state of the game, and the only ways to change it.
+import router
 import ./controls
 import ./world/guesses { Guess, add_guess }
 import ./world/journey { Journey }
@@ -13,7 +14,7 @@ const clearing_seconds = 6.0
 pub type Phase = title | walking | paused | ended
 
 pub var phase = Phase.title
-pub var number: Number = 1
+pub var number: Number = number_in_address() else 1
 pub live next_number: Number = @number % last_number + 1
 pub live valley = Valley(@number)
 pub var journey = Journey(@valley.start)
@@ -29,7 +30,10 @@ pub live time = @journey.time + @lingered
 // How far the snow has cleared, from 0 to 1.
 pub live clearness = if @phase == :ended { min(@lingered / clearing_seconds, 1.0) } else { 0.0 }
 
+fn number_in_address() -> Number? { Number.of(try (try router.query("valley")).to_int()) }
+
 pub fn set_out(chosen: Number) {
+  router.replace("?valley={chosen}")
   @number = chosen
   @journey = Journey(@valley.start)
   @pencil_marks = []

@@ -1,5 +1,6 @@
 import test_tabs { BrowserTab, css, wait }
 import ../reading { points_of, position_of, set_out_seeing_sounds }
+import ../world/valley { Valley }
 import ../world/vector { Vector, at }
 
 with test_tabs
@@ -78,4 +79,10 @@ test "giving up shows how far she got, and trying again starts afresh" {
   wait(2s)
   tab.click("Next valley")
   expect tab.is_visible("Valley 2")
+
+  // She starts from the new valley's own start, and the keys still work.
+  tab.press("escape")
+  tab.click("Give up and see where I am")
+  second = Valley(2)
+  expect figure(tab, 3) == second.start.position.distance_to(second.village.inn).round()
 }
