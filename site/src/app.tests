@@ -1,4 +1,4 @@
-import test_tabs { css, open_tab, wait }
+import test_tabs { becomes_true, css, open_tab, wait }
 
 with test_tabs
 
@@ -12,6 +12,8 @@ test "the page opens on a valley under a blue sky" {
 test "setting out turns the screen white, and she's in deep snow" {
   tab = open_tab("/")
   tab.click("Set out")
+  expect tab.has_text(css(".feeling"), "Stand and listen.")
+  tab.key_down("up")
   wait(100ms)
   expect tab.texts(css(".feeling")) == ["Deep snow."]
   for i in 0..12 {
@@ -74,4 +76,15 @@ test "the first valley comes after the last, and a reload stays there" {
   tab.reload()
   tab.click("Set out")
   expect tab.is_visible("Valley 1")
+}
+
+test "she's told when she crosses a road" {
+  set_time_limit(120s)
+
+  tab = open_tab("/?valley=1")
+  tab.set_frame_rate(1)
+  tab.click("Set out")
+  tab.key_down("up")
+  expect becomes_true(60s, () => tab.is_visible("Packed snow. This is a road."))
+  expect becomes_true(10s, () => tab.is_visible("Deep snow."))
 }

@@ -1,10 +1,9 @@
 // What's on the screen while she walks.
 import icons { Icon }
-import widgets/dialog
 import ../controls { Control }
 import ../game
-import ../headphones
 import ../world/obstacles { Touch, touch_at }
+import ./rest { Rest }
 import ./sound_ring
 import ./village_map { VillageMap }
 
@@ -23,14 +22,25 @@ pub view Walk() {
     <VillageMap/>
     if sound_ring.is_shown { <sound_ring.Ring/> }
     <footer>
-      <p class="feeling" role="status">{feeling(@touch)}</p>
+      <p class="feeling" role="status">
+        if game.journey.meters == 0.0 {
+          "Stand and listen. Which bell is where?"
+        } else {
+          {feeling(@touch)}
+        }
+      </p>
       <div class="pads">
         <Pad control={:left} label="Turn left"><Icon name={icons.rotate_ccw}/></Pad>
         <Pad control={:forward} label="Walk"><Icon name={icons.footprints}/></Pad>
         <Pad control={:right} label="Turn right"><Icon name={icons.rotate_cw}/></Pad>
       </div>
       <p class="keys">
-        <kbd>"←"</kbd> <kbd>"→"</kbd> " or drag to turn · " <kbd>"↑"</kbd> " to walk"
+        <kbd>"←"</kbd> <kbd>"→"</kbd>
+        " or drag to turn · "
+        <kbd>"↑"</kbd>
+        " to walk · "
+        <kbd>"Esc"</kbd>
+        " for help"
       </p>
     </footer>
     if game.phase == :paused { <Rest/> }
@@ -41,7 +51,7 @@ fn feeling(touch: Touch) -> Text {
   match touch {
     :open(:snow) => "Deep snow."
     :open(:road) => "Packed snow. This is a road."
-    :wall(place) => "Your hand finds the wall of the {place.name}."
+    :wall(place) => "The {place.name} looms out of the snow."
     :cottage => "A cottage. Nobody comes to the door."
     :mountainside => "The ground climbs too steeply here. Turn back."
   }
@@ -55,8 +65,8 @@ view Gaze() {
     class="layer gaze"
     on.pointerdown={if event.button == 0 { @pointer = event.id }}
     on.pointermove={if @pointer == event.id { game.turn(event.dx * turn_per_pixel) }}
-    on.pointerup={@pointer = none}
-    on.pointercancel={@pointer = none}
+    on.pointerup={if @pointer == event.id { @pointer = none }}
+    on.pointercancel={if @pointer == event.id { @pointer = none }}
   ></div>
 }
 
@@ -75,21 +85,4 @@ view Pad(control: Control, label: Str, children: view()) {
     children()
     {label}
   </button>
-}
-
-// A phone may have stopped the sound while the page was hidden.
-fn walk_on() {
-  headphones.put_on()
-  game.resume()
-}
-
-view Rest() {
-  <dialog.Dialog aria-label="Paused" on.close={walk_on()}>
-    <h2>"You stop to rest"</h2>
-    <p>"The valley will wait for you."</p>
-    <div class="row">
-      <button class="primary" autofocus on.click={walk_on()}>"Walk on"</button>
-      <button on.click={game.give_up()}>"Give up and see where I am"</button>
-    </div>
-  </dialog.Dialog>
 }

@@ -1,0 +1,27 @@
+// The pause, which is also where she can read how to find her way.
+import widgets/dialog
+import ../game
+import ../headphones
+
+// A phone may have stopped the sound while the page was hidden.
+fn walk_on() {
+  headphones.put_on()
+  game.resume()
+}
+
+pub view Rest() {
+  <dialog.Dialog class="rest" aria-label="Paused" on.close={walk_on()}>
+    <h2>"You stop to think"</h2>
+    <ul>
+      <li>"Turn until a sound is even in both ears. It's bright ahead, and dull behind."</li>
+      <li>"Count a bell's strokes to find it on the map. Two landmarks tell you where you are."</li>
+      <li>"The wind never shifts, so it's your compass."</li>
+      <li>"Where a sleigh passes, there's a road, and roads are quicker."</li>
+      <li>"When you hear a fiddle, follow it."</li>
+    </ul>
+    <div class="row">
+      <button class="primary" autofocus on.click={walk_on()}>"Walk on"</button>
+      <button on.click={game.give_up()}>"Give up and see where I am"</button>
+    </div>
+  </dialog.Dialog>
+}
