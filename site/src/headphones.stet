@@ -6,6 +6,9 @@ import ./audio/mixer { Cue, Mixer, Scene }
 import ./game
 import ./world/voice { Voice }
 
+// After a walk the village plays on for this long, and then takes as long again to fade.
+const encore_seconds = 20.0
+
 var audio: AudioContext? = none
 pub var has_failed = false
 
@@ -60,6 +63,7 @@ fn current_cue() -> Cue {
     listener: game.journey.traveler,
     footfall: game.journey.footfalls.last(),
     storm: 1.0 - game.clearness,
+    volume: min(2.0 - game.lingered / encore_seconds, 1.0),
   }
 }
 

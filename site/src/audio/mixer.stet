@@ -24,6 +24,7 @@ pub data Cue {
   listener: Listener = Listener {},
   footfall: Footfall? = none,
   storm: F64 = 0.0,
+  volume: F64 = 1.0,
 }
 
 data Step { channel: Channel, ends_at: F64 }
@@ -89,7 +90,7 @@ pub fn Mixer.fill(edit self, edit output: [F32]) {
 
   change = (if @is_changing_scene { -0.5 } else { 0.5 }) / (fade_seconds * @rate)
   for i, sample in block {
-    @volume = (@volume + change).clamp(0.0, 1.0)
+    @volume = max(min(@volume + change, @cue.volume), 0.0)
     output[i] = F32(limit(sample * @volume))
   }
 }

@@ -195,3 +195,8 @@ test "a bell's lesson is one whole peal, and the sleigh's goes from left to righ
   expect rms(between(heard.left, 0.0, 3.0)) > 2.0 * rms(between(heard.right, 0.0, 3.0))
   expect rms(between(heard.right, 6.0, 9.0)) > 2.0 * rms(between(heard.left, 6.0, 9.0))
 }
+
+test "the page can fade the valley out for good" {
+  heard = listen(alone(:mill, at(0.0, 30.0)), 3.0, time => Cue { time, volume: 1.0 - time })
+  expect rms(between(heard.left, 0.0, 1.0)) > 0.003 and rms(between(heard.left, 1.1, 3.0)) == 0.0
+}
