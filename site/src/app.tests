@@ -88,3 +88,18 @@ test "she's told when she crosses a road" {
   expect becomes_true(60s, () => tab.is_visible("Packed snow. This is a road."))
   expect becomes_true(10s, () => tab.is_visible("Deep snow."))
 }
+
+test "the title fits a phone either way up, and the map keeps clear of the controls" {
+  set_time_limit(120s)
+
+  for (width, height) in [(360, 740), (844, 390), (1024, 768)] {
+    tab = open_tab("/")
+    tab.resize(width, height)
+    expect not tab.overflows_horizontally(css(".words"))
+    button = tab.bounding_box("Set out")
+    expect button.y + button.height < F64(height)
+    tab.click("Set out")
+    expect not tab.bounding_box(css("figure")).overlaps(tab.bounding_box(css(".pads")))
+    tab.close()
+  }
+}

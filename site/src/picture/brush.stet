@@ -42,8 +42,8 @@ pub fn Brush.tile(self, corners: [Point], paint: Color, presence: F64) {
 // Fills an oval on the ground, given its half length along the bearing and its half width.
 pub fn Brush.patch(self, center: Vector, bearing: F64, length: F64, width: F64) {
   along = toward(bearing)
-  @fill(List.filled_by(16, i => {
-    round = toward(tau * F64(i) / 16.0)
+  @fill(List.filled_by(24, i => {
+    round = toward(tau * F64(i) / 24.0)
     above(center + along * (round.y * length) + along.turned_right() * (round.x * width), 0.0)
   }))
 }

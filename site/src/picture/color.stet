@@ -54,4 +54,7 @@ pub fn snow_facing(normal: Point) -> Color {
   floor.mix(sunlit_snow, (light - 0.75) / 0.25)
 }
 
+// A roof's snow is a little darker, or it would be lost against the ground.
+pub fn roof_facing(normal: Point) -> Color { snow_facing(normal).mix(shaded_snow, 0.25) }
+
 expect hex(0x102030).mix(hex(0x304050), 0.5).css(opacity: 0.5) == "rgba(32,48,64,0.50)"

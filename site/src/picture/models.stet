@@ -40,7 +40,7 @@ fn house(frame: Frame, span: F64, length: F64, eaves: F64, paint: Color) -> Soli
     add_windows(edit walls, turned(frame, quarter).moved(depth / 2.0, 0.0), width, eaves)
   }
 
-  (edge, drip) = (half + 0.7, eaves - 0.6)
+  (edge, drip) = (half + 0.7, eaves - 0.8)
   outside = [
     (edge, drip),
     (edge, drip + 0.5),
@@ -48,7 +48,7 @@ fn house(frame: Frame, span: F64, length: F64, eaves: F64, paint: Color) -> Soli
     (-edge, drip + 0.5),
     (-edge, drip),
   ]
-  walls.under(frame.prism(outside + [(0.0, ridge)], length + 0.1, color.dark_wood))
+  walls.under(frame.prism(outside + [(0.0, ridge - 0.1)], length + 0.1, color.dark_wood))
 }
 
 fn turned(frame: Frame, quarters: Int) -> Frame {
@@ -62,8 +62,16 @@ fn add_windows(edit walls: Solid, wall: Frame, width: F64, eaves: F64) {
   for story in 0..stories {
     for column in 0..columns {
       across = 3.4 * (F64(column) - F64(columns - 1) / 2.0)
-      walls.add_window(wall.moved(0.0, across), ceiling * (F64(story) + 0.28), 0.45 * ceiling)
+      sill = ceiling * (F64(story) + 0.28)
+      add_window(edit walls, wall.moved(0.0, across), sill, sill + 0.45 * ceiling)
     }
+  }
+}
+
+fn add_window(edit walls: Solid, wall: Frame, sill: F64, lintel: F64) {
+  walls.add_panel(wall, 1.5, sill - 0.15, lintel + 0.15, color.dark_wood)
+  for across in [-0.32, 0.32] {
+    walls.add_panel(wall.moved(0.0, across), 0.56, sill, lintel, color.lamplight)
   }
 }
 
@@ -72,7 +80,7 @@ fn steeple(frame: Frame, half_side: F64, foot: F64, top: F64) -> Solid {
   var belfry = frame.tower(4, (radius, foot), (radius, top), color.plaster)
   for quarter in 0..4 {
     wall = turned(frame, quarter).moved(half_side, 0.0)
-    belfry.add_window(wall, top - 1.5 * half_side, half_side)
+    belfry.add_panel(wall, 0.6 * half_side, top - 1.5 * half_side, top - 0.4, color.dark_wood)
   }
 
   belfry.under(frame.tower(4, (1.2 * radius, top), (0.0, top + 3.0 * radius), color.copper))
@@ -98,16 +106,19 @@ pub fn sails(mill: Frame, time: F64) -> List<Solid> {
 }
 
 // The corners of two side views.
-const sleigh_along = [-2.4, -0.2, 0.2, 0.1, -0.3, -1.3, -1.9, -2.5]
-const sleigh_up = [0.2, 0.2, 0.6, 1.2, 0.7, 0.7, 1.2, 1.4]
+const sleigh_along = [-2.1, -0.2, 0.2, 0.1, -0.3, -0.9, -1.3, -2.4]
+const sleigh_up = [0.2, 0.2, 0.6, 1.2, 0.7, 0.7, 1.05, 1.05]
 const horse_along = [1.0, 2.5, 2.8, 3.2, 3.3, 2.7, 2.1, 1.0, 0.8]
 const horse_up = [0.85, 0.85, 1.65, 1.5, 1.7, 2.2, 1.5, 1.5, 1.2]
 
 pub fn sleigh(frame: Frame, time: F64) -> List<Solid> {
+  body = frame.prism(side_view(sleigh_along, sleigh_up), 1.2, color.red_paint)
+  runner = [(-2.6, 0.0), (0.2, 0.0), (0.7, 0.6), (0.15, 0.1), (-2.6, 0.1)]
   var parts: List<Solid> = [
-    frame.prism(side_view(sleigh_along, sleigh_up), 1.2, color.red_paint),
+    body.under(driver(frame.moved(-1.7, 0.0))),
     frame.prism(side_view(horse_along, horse_up), 0.5, color.dark_wood),
-    frame.moved(-1.3, 0.0).tower(6, (0.45, 0.7), (0.15, 1.9), color.needles),
+    frame.moved(0.0, 0.6).prism(runner, 0.06, color.dark_wood),
+    frame.moved(0.0, -0.6).prism(runner, 0.06, color.dark_wood),
   ]
   for leg in 0..4 {
     (hip, side) = (if leg < 2 { 1.1 } else { 2.3 }, if leg % 2 == 0 { 0.17 } else { -0.17 })
@@ -117,6 +128,12 @@ pub fn sleigh(frame: Frame, time: F64) -> List<Solid> {
   }
 
   parts
+}
+
+fn driver(seat: Frame) -> Solid {
+  coat = seat.tower(8, (0.4, 1.05), (0.22, 1.7), color.needles)
+  head = seat.tower(8, (0.11, 1.7), (0.14, 1.93), color.plaster)
+  coat.under(head).under(seat.tower(8, (0.2, 1.93), (0.0, 2.3), color.red_paint))
 }
 
 fn side_view(along: [F64], up: [F64]) -> List<(F64, F64)> {

@@ -28,19 +28,27 @@ fn nearest_copy(point: Point, eye: Point) -> Point {
   eye + (point - eye).map(offset => (offset + box / 2.0).floor_mod(box) - box / 2.0)
 }
 
+fn velocity(wind: Wind) -> Point { above(toward(wind.bearing) * (9.0 * wind.strength), -1.1) }
+
+// How far a flake has been blown. Each has its own pace and flutter.
+fn drift(flake: Int, wind: Wind, seconds: F64) -> Point {
+  flutter = vec3(0.0, 0.0, 0.12 * (1.7 * seconds + F64(flake)).sin())
+  velocity(wind) * (seconds * (0.8 + 0.05 * F64(flake % 9))) + flutter
+}
+
+// The map tells her to use the snow as a compass, so a wind toward the north has to blow it north.
+expect drift(4, Wind { bearing: 0.0, strength: 0.3 }, 10.0).y.is_near(27.0, 1e-9)
+
 pub fn Snow.paint_falling(self, brush: Brush, wind: Wind, time: F64) {
   (camera, storm) = (brush.shot.camera, 1.0 - brush.shot.clearness)
-  velocity = above(toward(wind.bearing) * (9.0 * wind.strength), -1.1)
+  trail = velocity(wind) * (0.016 * storm)
+  blown_for = time + gust(time)
   brush.pen.stroke_style = color.white.mix(color.flake, storm).css()
   brush.pen.line_cap = :round
   for i in 0..(F64(most_flakes) * (0.3 + 0.7 * storm)).to_int_clamped(0, @flakes.size) {
-    flutter = vec3(0.0, 0.0, 0.12 * (1.7 * time + F64(i)).sin())
-    blown = velocity * ((time + gust(time)) * (0.8 + 0.05 * F64(i % 9)))
-    flake = nearest_copy(@flakes[i] + blown + flutter, camera.eye)
+    flake = nearest_copy(@flakes[i] + drift(i, wind, blown_for), camera.eye)
     nearness = 1.0 - camera.distance_to(flake) / (box / 2.0)
-    if nearness > 0.0 {
-      paint_streak(brush, flake, flake - velocity * (0.016 * storm), nearness)
-    }
+    if nearness > 0.0 { paint_streak(brush, flake, flake - trail, nearness) }
   }
 
   brush.pen.global_alpha = 1

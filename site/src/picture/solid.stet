@@ -30,7 +30,7 @@ fn face(take corners: List<Point>, paint: Color) -> Face {
   }
 
   normal = area.normalize_or_zero()
-  shade = if normal.z > 0.55 { color.snow_facing(normal) } else { paint.facing(normal) }
+  shade = if normal.z > 0.55 { color.roof_facing(normal) } else { paint.facing(normal) }
   Face { corners, normal, color: shade }
 }
 
@@ -68,11 +68,11 @@ fn join(first: [Point], second: [Point], paint: Color) -> Solid {
   Solid { middle: total / F64(2 * first.size), faces }
 }
 
-// Puts a lit window in the wall that a frame stands in and points out of.
-pub fn Solid.add_window(edit self, wall: Frame, sill: F64, height: F64) {
-  shape = [(0.6, sill), (-0.6, sill), (-0.6, sill + height), (0.6, sill + height)]
-  pane = face(shape.map(((across, up)) => wall.point(0.0, across, up)), color.lamplight)
-  @faces.push(Face { ..pane, color: color.lamplight })
+// Paints a rectangle on the wall that a frame stands in and points out of.
+pub fn Solid.add_panel(edit self, wall: Frame, width: F64, bottom: F64, top: F64, paint: Color) {
+  shape = [(0.5, bottom), (-0.5, bottom), (-0.5, top), (0.5, top)]
+  panel = face(shape.map(((across, up)) => wall.point(0.0, across * width, up)), paint)
+  @faces.push(Face { ..panel, color: paint })
 }
 
 // This solid with another resting on it, such as a roof. The other's underside is never seen.

@@ -10,7 +10,7 @@
   margin-inline: auto;
   padding: 1rem 1.6rem;
   border-radius: 1rem;
-  background: rgb(255 255 255 / 0.93);
+  background: white;
   box-shadow: 0 8px 30px rgb(70 85 140 / 0.22);
   animation: appear 1.5s;
 }

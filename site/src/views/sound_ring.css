@@ -28,7 +28,7 @@
 }
 
 @media (orientation: portrait) {
-  .ring { top: auto; bottom: 7rem; width: min(80vw, 100dvh - min(70vw, 37vh) - 13rem) }
+  .ring { top: auto; bottom: 7rem; width: min(80vw, 100dvh - min(70vw, 37vh) - 14.5rem) }
 }
 
 @media (orientation: landscape) and (max-height: 480px) {

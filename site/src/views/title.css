@@ -3,7 +3,15 @@
   display: flex;
   overflow-y: auto;
   padding: 1.5rem clamp(1.25rem, 6vw, 7rem);
-  background: linear-gradient(97deg, var(--fog) 16rem, rgb(245 247 250 / 0.94) 33rem, rgb(245 247 250 / 0.45) 42rem, transparent 54rem);
+  background: linear-gradient(
+    97deg,
+    var(--fog) 16rem,
+    rgb(245 247 250 / 0.96) 28rem,
+    rgb(245 247 250 / 0.85) 34rem,
+    rgb(245 247 250 / 0.4) 42rem,
+    rgb(245 247 250 / 0.1) 49rem,
+    transparent 56rem
+  );
 }
 
 .words { display: grid; gap: 1.3rem; max-width: 26rem; margin-block: auto }
@@ -20,13 +28,14 @@ h1 small::after { content: ""; display: block }
 .lessons { display: grid; grid-template-columns: repeat(3, 1fr); gap: 0.45rem }
 .lessons p { grid-column: 1 / -1; align-items: start; min-height: 2lh; font-size: 0.92rem; line-height: 1.2 }
 .lessons svg { flex: none; width: 2.2rem; height: 2.2rem }
-.lessons small { display: block; color: var(--faint-ink); font-style: italic; white-space: nowrap }
+.lessons small { display: block; font-size: 0.9em; color: var(--faint-ink); font-style: italic; white-space: nowrap }
 
 .lessons button {
   display: flex;
   gap: 0.35rem;
   align-items: center;
-  padding: 0.5rem 0.4rem;
+  justify-content: start;
+  padding: 0.5rem 0.7rem;
   border: 1px solid #d3dbea;
   border-radius: var(--radius);
   background: rgb(255 255 255 / 0.85);
@@ -45,4 +54,19 @@ h1 small::after { content: ""; display: block }
   }
 
   .words { margin: auto; gap: 1rem }
+}
+
+@media (max-width: 480px), (max-height: 560px) {
+  .lead { font-size: 1rem }
+  .lessons button { gap: 0.15rem; padding: 0.4rem 0.25rem; font-size: 0.88rem }
+  .lessons svg { width: 1.7rem; height: 1.7rem }
+}
+
+@media (orientation: landscape) and (max-height: 560px) {
+  .title { padding-block: 0.7rem }
+  .words { gap: 0.45rem; max-width: 28rem }
+  h1 { font-size: 2.1rem }
+  h1 small::after { content: none }
+  .lessons p { min-height: 0 }
+  .primary { padding-block: 0.3rem }
 }
