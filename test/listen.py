@@ -71,7 +71,8 @@ class Browser:
         return reply["result"].get("value")
 
     def click(self, label):
-        button = f"[...document.querySelectorAll('button')].find(b => b.innerText.includes({label!r}))"
+        buttons = "[...document.querySelectorAll('button')]"
+        button = f"{buttons}.find(each => each.innerText.includes({label!r}))"
         eventually(f"there's a button for {label}", lambda: self.run(f"!!{button}"))
         self.run(f"{button}.click()")
 
@@ -102,8 +103,10 @@ def play(browser):
     eventually("something louder than the wind is heard", sound)
 
     # At the first valley's start, the chapel is near and on her right, and the school on her left.
-    eventually("the chapel is on the right", browser.hears(lambda left, right: right > 0.02 + 1.3 * left))
-    eventually("the school is on the left", browser.hears(lambda left, right: left > 0.005 + 1.5 * right))
+    eventually("the chapel is on the right",
+               browser.hears(lambda left, right: right > 0.02 + 1.3 * left))
+    eventually("the school is on the left",
+               browser.hears(lambda left, right: left > 0.005 + 1.5 * right))
     browser.click("Pause")
     eventually("a pause is silent", silence)
     browser.click("Walk on")

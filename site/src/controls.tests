@@ -1,5 +1,4 @@
-// These read her heading from where the ring shows the wind, and her walking from the chapel's
-// bell.
+// These read her heading from where the ring shows the wind, and her walking from the chapel.
 import test_tabs { BrowserTab, css, wait }
 import ./reading { position_of, set_out_seeing_sounds }
 

@@ -5,8 +5,7 @@ import ../world/vector { Vector, toward }
 import ./camera { Camera, Point, above }
 import ./color { Color }
 
-// Nothing shows beyond the visibility, in meters. The clearness is 0 in a whiteout and 1 in
-// sunshine.
+// Nothing shows beyond the visibility, in meters. Clearness is 0 in a whiteout, and 1 in sunshine.
 pub data Shot { camera: Camera, visibility: F64, clearness: F64 }
 
 pub data Brush { pen: CanvasRenderingContext2D, shot: Shot }

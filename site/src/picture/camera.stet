@@ -51,6 +51,12 @@ pub fn Camera.project(self, point: Point) -> Spot? {
 
 pub fn Camera.distance_to(self, point: Point) -> F64 { (point - @eye).length() }
 
+// The order in which to paint the things at these points, as their positions in the list.
+pub fn Camera.back_to_front(self, points: [Point]) -> List<Int> {
+  distances = points.map(point => @distance_to(point))
+  List.filled_by(points.size, i => i).sorted_by(i => -distances[i])
+}
+
 fn Camera.depth(self, point: Point) -> F64 { (point - @eye).dot(@ahead) }
 
 fn Camera.spot(self, point: Point) -> Spot {

@@ -1,5 +1,4 @@
-// The mountains round a valley, its woods and its floor. They're scenery, and no rule depends on
-// them.
+// The mountains round a valley, its woods and its floor. No rule depends on them.
 import browser
 import math { tau }
 import random { Rng }
@@ -12,8 +11,7 @@ import ./color { Color }
 
 const sectors = 60
 
-// Each contour of the mountains: how far out it is, where the floor ends at 1, and its usual
-// height.
+// Each contour of the mountains: how far out it is, where the floor ends at 1, and about how high.
 const contours = [(1.02, 0.0), (1.14, 12.0), (1.28, 34.0), (1.44, 72.0), (1.62, 112.0), (1.9, 0.0)]
 
 data Slope { corners: List<Point>, middle: Point, color: Color }
@@ -25,20 +23,13 @@ pub fn Land.new(edit rng: Rng, village: Village) -> Land {
   rings = contours.map(((out, height)) => contour(edit rng, out, height))
   var slopes = List<Slope>(), firs = groves(edit rng, village)
   for ring in 1..rings.size {
-    (inner, outer) = (rings[ring - 1], rings[ring])
-    for i in 0..sectors {
-      next = (i + 1) % sectors
+    for each in slopes_between(rings[ring - 1], rings[ring]) {
       is_wooded = ring <= 2 and rng.chance(0.9 / F64(ring))
-      for each in [
-        slope(inner[i], inner[next], outer[i]),
-        slope(inner[next], outer[next], outer[i]),
-      ] {
-        if is_wooded {
-          firs.extend(List.filled_by(3, _ => plant_on(edit rng, each)))
-        }
-
-        slopes.push(each)
+      if is_wooded {
+        firs.extend(List.filled_by(3, _ => plant_on(edit rng, each)))
       }
+
+      slopes.push(each)
     }
   }
 
@@ -62,6 +53,17 @@ fn contour(edit rng: Rng, out: F64, height: F64) -> List<Point> {
 
 fn on_ellipse(bearing: F64, out: F64) -> Vector {
   at(bearing.sin() * half_width, bearing.cos() * half_height) * out
+}
+
+fn slopes_between(inner: [Point], outer: [Point]) -> List<Slope> {
+  var slopes = List<Slope>()
+  for i in 0..sectors {
+    next = (i + 1) % sectors
+    slopes.push(slope(inner[i], inner[next], outer[i]))
+    slopes.push(slope(inner[next], outer[next], outer[i]))
+  }
+
+  slopes
 }
 
 fn slope(a: Point, b: Point, c: Point) -> Slope {
@@ -102,10 +104,7 @@ pub fn Land.paint(self, brush: Brush, roads: [Road]) {
 
   for each in roads { paint_road(brush, each) }
 
-  camera = brush.shot.camera
-  for i in List
-      .filled_by(@slopes.size, i => i)
-      .sorted_by(i => -camera.distance_to(@slopes[i].middle)) {
+  for i in brush.shot.camera.back_to_front(@slopes.map(each => each.middle)) {
     brush.tile(@slopes[i].corners, @slopes[i].color, brush.presence(@slopes[i].middle))
   }
 }
@@ -118,10 +117,9 @@ fn floor_edge(bearing: F64) -> Vector {
 
 fn paint_road(brush: Brush, way: Road) {
   points = way.points
-  edge = road.width / 2.0
   sides = List.filled_by(points.size, i => {
-    toward(points[max(i - 1, 0)].bearing_to(points[min(i + 1, points.size - 1)])).turned_right()
-      * edge
+    bearing = points[max(i - 1, 0)].bearing_to(points[min(i + 1, points.size - 1)])
+    toward(bearing).turned_right() * (road.width / 2.0)
   })
 
   left = List.filled_by(points.size, i => above(points[i] - sides[i], 0.0))

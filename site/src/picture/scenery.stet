@@ -93,18 +93,17 @@ fn moving_props(valley: Valley, time: F64, camera_height: F64) -> List<Prop> {
   (sleighs + models.sails(frame_of(valley.village, :mill), time)).map(each => Prop.solid(each))
 }
 
-// The props are sorted by their numbers, as there are too many to copy for each frame.
+// The two lists aren't joined, as that would copy every prop for each frame.
 fn paint_props(brush: Brush, still: [Prop], moving: [Prop]) {
-  distances = still.map(prop => prop.distance(brush)) + moving.map(prop => prop.distance(brush))
-  for i in List.filled_by(distances.size, i => i).sorted_by(i => -distances[i]) {
+  for i in brush.shot.camera.back_to_front(still.map(Prop.place) + moving.map(Prop.place)) {
     if i < still.size { still[i].paint(brush) } else { moving[i - still.size].paint(brush) }
   }
 }
 
-fn Prop.distance(self, brush: Brush) -> F64 {
+fn Prop.place(self) -> Point {
   match self {
-    :solid(each) => brush.shot.camera.distance_to(each.middle)
-    :fir(each) => brush.shot.camera.distance_to(each.foot)
+    :solid(each) => each.middle
+    :fir(each) => each.foot
   }
 }
 

@@ -16,19 +16,47 @@
 
 .words { display: grid; gap: 1.3rem; max-width: 26rem; margin-block: auto }
 
-h1 { font-size: clamp(2.6rem, min(6vw, 10vh), 4.6rem); font-weight: 400; line-height: 0.98; letter-spacing: -0.02em }
+h1 {
+  font-size: clamp(2.6rem, min(6vw, 10vh), 4.6rem);
+  font-weight: 400;
+  line-height: 0.98;
+  letter-spacing: -0.02em;
+}
+
 h1 small { font-size: 0.55em; font-style: italic; color: var(--faint-ink); letter-spacing: 0 }
 h1 small::after { content: ""; display: block }
 
 .lead { font-size: 1.12rem; line-height: 1.45 }
 .primary { padding: 0.7rem 2.2rem; font-size: 1.15rem; height: auto }
 .row { --gap: 1.2rem }
-.advice { display: inline-flex; gap: 0.45rem; align-items: center; color: var(--faint-ink); font-style: italic }
+
+.advice {
+  display: inline-flex;
+  gap: 0.45rem;
+  align-items: center;
+  color: var(--faint-ink);
+  font-style: italic;
+}
 
 .lessons { display: grid; grid-template-columns: repeat(3, 1fr); gap: 0.45rem }
-.lessons p { grid-column: 1 / -1; align-items: start; min-height: 2lh; font-size: 0.92rem; line-height: 1.2 }
+
+.lessons p {
+  grid-column: 1 / -1;
+  align-items: start;
+  min-height: 2lh;
+  font-size: 0.92rem;
+  line-height: 1.2;
+}
+
 .lessons svg { flex: none; width: 2.2rem; height: 2.2rem }
-.lessons small { display: block; font-size: 0.9em; color: var(--faint-ink); font-style: italic; white-space: nowrap }
+
+.lessons small {
+  display: block;
+  font-size: 0.9em;
+  color: var(--faint-ink);
+  font-style: italic;
+  white-space: nowrap;
+}
 
 .lessons button {
   display: flex;
@@ -50,7 +78,8 @@ h1 small::after { content: ""; display: block }
 @media (orientation: portrait) {
   .title {
     padding-top: 27vh;
-    background: linear-gradient(transparent 20vh, rgb(245 247 250 / 0.94) 34vh, var(--fog) 50vh) local;
+    background:
+      linear-gradient(transparent 20vh, rgb(245 247 250 / 0.94) 34vh, var(--fog) 50vh) local;
   }
 
   .words { margin: auto; gap: 1rem }

@@ -23,9 +23,22 @@ text {
 .name { font-style: italic }
 .start, .name-inn { color: var(--scarf); font-weight: 700 }
 .start circle { fill: white; stroke: var(--scarf); stroke-width: 2.5 }
-.finish { fill: var(--scarf); stroke: white; stroke-width: 2; animation: appear 0.4s 3.8s backwards }
 
-.miss { fill: currentColor; stroke: currentColor; stroke-linecap: round; font-size: 0.85em; animation: appear 0.8s 4s backwards }
+.finish {
+  fill: var(--scarf);
+  stroke: white;
+  stroke-width: 2;
+  animation: appear 0.4s 3.8s backwards;
+}
+
+.miss {
+  fill: currentColor;
+  stroke: currentColor;
+  stroke-linecap: round;
+  font-size: 0.85em;
+  animation: appear 0.8s 4s backwards;
+}
+
 .miss polyline { stroke-width: 1.3; stroke-dasharray: 1 4 }
 .miss path { stroke-width: 2 }
 

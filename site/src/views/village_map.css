@@ -5,7 +5,10 @@ figure {
   width: min(50vw - 11rem, 36rem, 88vh);
   border-radius: 3px 8px 4px 6px;
   color: #54452f;
-  box-shadow: 0 1px 2px rgb(70 85 120 / 0.2), 0 10px 30px rgb(70 85 120 / 0.14), inset 0 0 40px rgb(190 160 100 / 0.16);
+  box-shadow:
+    0 1px 2px rgb(70 85 120 / 0.2),
+    0 10px 30px rgb(70 85 120 / 0.14),
+    inset 0 0 40px rgb(190 160 100 / 0.16);
 
   /* These are the creases where it was folded. */
   background:
@@ -14,8 +17,23 @@ figure {
     var(--paper);
 }
 
-.sheet { display: block; width: 100%; fill: none; stroke-linecap: round; stroke-linejoin: round; cursor: crosshair }
-figcaption { padding: 0 0.8rem 0.6rem; color: inherit; font-size: 0.85rem; font-style: italic; line-height: 1.3; text-align: center }
+.sheet {
+  display: block;
+  width: 100%;
+  fill: none;
+  stroke-linecap: round;
+  stroke-linejoin: round;
+  cursor: crosshair;
+}
+
+figcaption {
+  padding: 0 0.8rem 0.6rem;
+  color: inherit;
+  font-size: 0.85rem;
+  font-style: italic;
+  line-height: 1.3;
+  text-align: center;
+}
 
 .mountain { stroke: #b9a988; stroke-width: 1.6 }
 .verge { stroke: #8d7a58; stroke-width: 9 }
@@ -26,7 +44,15 @@ figcaption { padding: 0 0.8rem 0.6rem; color: inherit; font-size: 0.85rem; font-
 .pencil { stroke: #8b96ab; stroke-width: 2 }
 .pencil:last-of-type { stroke: var(--ink); stroke-width: 3.2 }
 
-text { fill: currentColor; stroke: var(--paper); stroke-width: 5; paint-order: stroke; font-size: 21px; text-anchor: middle }
+text {
+  fill: currentColor;
+  stroke: var(--paper);
+  stroke-width: 5;
+  paint-order: stroke;
+  font-size: 21px;
+  text-anchor: middle;
+}
+
 tspan { font-size: 18px; font-style: italic; font-weight: 400 }
 .place text { font-weight: 600 }
 .place-inn { color: var(--scarf) }

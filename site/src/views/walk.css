@@ -1,7 +1,8 @@
 .walk {
   user-select: none;
   -webkit-user-select: none;
-  background: radial-gradient(ellipse at 50% 42%, rgb(255 255 255 / 0.3) 30%, rgb(205 216 234 / 0.3) 130%);
+  background:
+    radial-gradient(ellipse at 50% 42%, rgb(255 255 255 / 0.3) 30%, rgb(205 216 234 / 0.3) 130%);
   animation: appear 1.2s;
 }
 
@@ -16,7 +17,13 @@ header {
   color: var(--faint-ink);
 }
 
-h1 { margin-inline-end: auto; font-size: 1.05rem; font-weight: 400; font-style: italic; white-space: nowrap }
+h1 {
+  margin-inline-end: auto;
+  font-size: 1.05rem;
+  font-weight: 400;
+  font-style: italic;
+  white-space: nowrap;
+}
 
 footer {
   position: absolute;

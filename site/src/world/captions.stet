@@ -1,6 +1,5 @@
 // What she hears, as facts to draw for someone who can't use headphones. A caption says no more
-// than the sound does, so it's as late as the sound, and it ends where the sound is lost in the
-// wind.
+// than the sound does, so it comes as late, and ends where the sound is lost in the wind.
 import ./bell { Bell, round_ms }
 import ./hearing { Listener, audible_gain }
 import ./valley { Valley }
