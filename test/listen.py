@@ -14,6 +14,11 @@ import tempfile
 import threading
 import time
 
+LEFT, RIGHT = 0, 1
+
+# The strongest partial of each bell, in hertz.
+CHAPEL, SCHOOL = 880, 1568
+
 # This runs before the page, and taps whatever it connects to the speakers.
 TAP = """
 const connect = AudioNode.prototype.connect;
@@ -21,7 +26,8 @@ const ears = [];
 AudioNode.prototype.connect = function (target) {
   const splitter = connect.call(this, new ChannelSplitterNode(this.context));
   for (const side of [0, 1]) {
-    ears[side] = connect.call(splitter, new AnalyserNode(this.context, { fftSize: 8192 }), side);
+    const ear = new AnalyserNode(this.context, { fftSize: 8192, smoothingTimeConstant: 0 });
+    ears[side] = connect.call(splitter, ear, side);
   }
   return connect.call(this, target);
 };
@@ -29,6 +35,11 @@ window.loudness = side => {
   const wave = new Float32Array(8192);
   ears[side]?.getFloatTimeDomainData(wave);
   return Math.sqrt(wave.reduce((sum, sample) => sum + sample * sample, 0) / wave.length);
+};
+window.decibels = (side, hertz) => {
+  const spectrum = new Float32Array(4096);
+  ears[side].getFloatFrequencyData(spectrum);
+  return Math.max(spectrum[Math.round(hertz * 8192 / ears[side].context.sampleRate)], -200);
 };
 """
 
@@ -76,8 +87,18 @@ class Browser:
         eventually(f"there's a button for {label}", lambda: self.run(f"!!{button}"))
         self.run(f"{button}.click()")
 
+    def drag(self, start, end, y):
+        for kind, x in [("mouseMoved", start), ("mousePressed", start),
+                        ("mouseMoved", end), ("mouseReleased", end)]:
+            self.call("Input.dispatchMouseEvent", type=kind, x=x, y=y, button="left")
+
     def hears(self, condition):
         return lambda: condition(*self.run("[loudness(0), loudness(1)]"))
+
+    def hears_tone(self, hertz, side):
+        """The tone stands well above the wind, and is half as loud again in one ear."""
+        near, far = self.run(f"[decibels({side}, {hertz}), decibels({1 - side}, {hertz})]")
+        return near > -68 and near > far + 3.5
 
     def close(self):
         self.process.stdin.close()
@@ -103,10 +124,10 @@ def play(browser):
     eventually("something louder than the wind is heard", sound)
 
     # At the first valley's start, the chapel is near and on her right, and the school on her left.
-    eventually("the chapel is on the right",
-               browser.hears(lambda left, right: right > 0.02 + 1.3 * left))
-    eventually("the school is on the left",
-               browser.hears(lambda left, right: left > 0.005 + 1.5 * right))
+    eventually("the chapel is on the right", lambda: browser.hears_tone(CHAPEL, RIGHT))
+    eventually("the school is on the left", lambda: browser.hears_tone(SCHOOL, LEFT))
+    browser.drag(20, 740, y=70)
+    eventually("turning round puts the chapel on the left", lambda: browser.hears_tone(CHAPEL, LEFT))
     browser.click("Pause")
     eventually("a pause is silent", silence)
     browser.click("Walk on")

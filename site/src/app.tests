@@ -103,3 +103,11 @@ test "the title fits a phone either way up, and the map keeps clear of the contr
     tab.close()
   }
 }
+
+test "clicking and pressing keys at random breaks nothing" {
+  set_time_limit(120s)
+
+  tab = open_tab("/")
+  tab.set_frame_rate(1)
+  tab.run_random_steps(40)
+}
