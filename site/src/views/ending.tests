@@ -19,6 +19,11 @@ fn face(tab: BrowserTab, sound: Str, degrees: F64) {
 fn walk_to_the_inn(tab: BrowserTab) {
   tab.set_frame_rate(1)
   face(tab, "church_bell", -24.0)
+
+  // She first backs up 14 meters, so that her track isn't the shortest one.
+  tab.key_down("down")
+  wait(10s)
+  tab.key_up("down")
   tab.key_down("up")
   for _ in 0..60 {
     wait(3s)
@@ -27,6 +32,13 @@ fn walk_to_the_inn(tab: BrowserTab) {
   }
 
   tab.key_up("up")
+}
+
+// How many meters of the straight line to the inn are road.
+fn road_on_the_way(valley: Valley) -> F64 {
+  (start, inn) = (valley.start.position, valley.village.inn)
+  line = List.filled_by(353, meter => start.part_way(inn, F64(meter) / 353.0))
+  F64(line.count(point => valley.village.ground_at(point) == :road))
 }
 
 fn figure(tab: BrowserTab, position: Int) -> F64 {
@@ -42,11 +54,15 @@ test "steering by the sounds gets her to the inn, and the snow clears to show he
 
   // The inn's middle is 353 meters from the start, and she stops 15 short of that.
   expect figure(tab, 3).is_near(338.0, 2.0)
-  expect figure(tab, 2) < figure(tab, 3) <= figure(tab, 1)
+  expect figure(tab, 1).is_near(338.0 + 2.0 * 14.0, 4.0)
+  expect figure(tab, 2).is_near(road_on_the_way(Valley(1)), 3.0)
 
   wait(8s)
   track = points_of(tab, ".track.line")
   expect track.first() == position_of(tab, ".start")
+
+  // A meter is about 1.4 pixels there, and she backed away to the east.
+  expect ((track.map(point => point.x).max() else 0.0) - track[0].x).is_near(19.0, 4.0)
   expect track[track.size - 1].distance_to(position_of(tab, ".name-inn")) < 25.0
   sky = tab.color_at(css("canvas"), 2.0, 2.0)
   expect sky.b > sky.r + 30

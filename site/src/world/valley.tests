@@ -1,5 +1,6 @@
 import ./road
 import ./vector { toward }
+import ./voice { Voice }
 
 // The reach of a landmark, worked out from angles and without the code that fades a sound.
 fn is_within_reach(valley: Valley, place: Place, point: Vector) -> Bool {
@@ -54,4 +55,20 @@ test "wherever she strays to at the edge of any valley, she still hears a landma
 test "a number always gives the same valley, and the next gives another" {
   expect Valley(7) == Valley(7)
   expect Valley(7).village != Valley(8).village
+}
+
+test "each building's sound comes from its site, and each sleigh's from where it is" (
+  seconds: u16,
+) {
+  (valley, time) = (Valley(1), F64(seconds))
+  village = valley.village
+  sounds = valley.sources().map(source => (source.voice, source.position(time)))
+  expected: List<(Voice, Vector)> = [
+    (:church_bell, village.church),
+    (:chapel_bell, village.chapel),
+    (:school_bell, village.school),
+    (:mill, village.mill),
+    (:fiddle, village.inn),
+  ]
+  expect sounds == expected + valley.sleighs.map(each => (Voice.sleigh, each.position(time)))
 }
