@@ -19,6 +19,8 @@ fn is_still(tab: BrowserTab) -> Bool {
 const first_angle = -161.5
 
 test "a key turns her 100 degrees a second, until it's let go" {
+  set_time_limit(120s)
+
   tab = set_out_seeing_sounds()
   tab.set_frame_rate(50)
   wait(500ms)

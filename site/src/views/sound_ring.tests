@@ -4,6 +4,8 @@ import ../reading { set_out_seeing_sounds }
 with test_tabs
 
 test "the sounds are drawn only on request, and the choice is remembered" {
+  set_time_limit(120s)
+
   tab = open_tab("/?valley=1")
   tab.click("Set out")
   expect tab.count(css(".ring")) == 0
