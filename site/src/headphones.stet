@@ -1,8 +1,9 @@
 // Connects the game to the mixer on the browser's audio thread.
 import browser
 import sound
+import worker { Kept }
 import ./audio/lesson { Lesson }
-import ./audio/mixer { Cue, Mixer, Scene }
+import ./audio/mixer { Cue, Mixer, Order, Scene }
 import ./game
 import ./world/voice { Voice }
 
@@ -67,6 +68,22 @@ fn current_cue() -> Cue {
   }
 }
 
+// A page test has no audio thread, so it listens in here. Outside a test, nobody does.
+pub port Wiretap {
+  overhear(order: Order)
+}
+
+pub data Untapped {}
+
+pub Untapped is Wiretap {
+  fn overhear(self, _order: Order) {}
+}
+
+fn tell(edit mixer: Kept<Mixer>, order: Order) {
+  Wiretap.overhear(order)
+  await mixer.run((edit it) => it.obey(order))
+}
+
 task play {
   run while @audio is not none
 
@@ -85,9 +102,9 @@ task play {
     if playing != @program {
       playing = @program
       scene = scene_of(playing)
-      await kept.run((edit it) => it.play(scene, cue))
+      await tell(edit kept, :play(scene, cue))
     } else if playing is :walk(_) {
-      await kept.run((edit it) => it.follow(cue))
+      await tell(edit kept, :follow(cue))
     }
 
     // This doesn't wait for a frame, as a hidden tab gets none and would never fall silent.

@@ -27,6 +27,9 @@ pub data Cue {
   volume: F64 = 1.0,
 }
 
+// All that the page can tell the mixer.
+pub type Order = play(Scene, Cue) | follow(Cue)
+
 data Step { channel: Channel, ends_at: F64 }
 
 pub type Mixer {
@@ -48,14 +51,21 @@ pub fn Mixer.new(rate: F64) -> Mixer {
   Mixer { rate, recordings: Voice.all.map(instruments.record) }
 }
 
+pub fn Mixer.obey(edit self, order: Order) {
+  match order {
+    :play(scene, cue) => @play(scene, cue)
+    :follow(cue) => @follow(cue)
+  }
+}
+
 // Fades out, and then starts this scene from the latest cue.
-pub fn Mixer.play(edit self, scene: Scene, cue: Cue) {
+fn Mixer.play(edit self, scene: Scene, cue: Cue) {
   @scene = scene
   @cue = cue
   @is_changing_scene = true
 }
 
-pub fn Mixer.follow(edit self, cue: Cue) {
+fn Mixer.follow(edit self, cue: Cue) {
   // A cue that comes late never turns the clock back, since that could repeat a bell's stroke.
   if cue.time > @now.time + longest_lag { @is_changing_scene = true }
   if cue.footfall is some(footfall) and cue.footfall != @cue.footfall { @tread(footfall) }

@@ -6,8 +6,7 @@ pub const width = 7.0
 // Legs this short make a bend look and sound smooth.
 const leg_length = 8.0
 
-pub type Road { pub readonly points: List<Vector> }
-  claim @points.size >= 2
+pub data Road { points: List<Vector> } where points.size >= 2
 
 // A road from the first waypoint to the last, which bends toward those in between. Its legs are
 // equally long, so that a share of the legs is also a share of the distance.

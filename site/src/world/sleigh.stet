@@ -9,7 +9,7 @@ const briskness = 0.99
 const widest_swing = briskness.asin()
 
 // A round trip is a full turn of the phase.
-pub type Sleigh { pub readonly road: Road, first_phase: F64, phase_per_second: F64 }
+pub data Sleigh { road: Road, first_phase: F64, phase_per_second: F64 }
 
 // The head start is the share of a round trip that's over when the clock reads zero.
 pub fn Sleigh.new(road: Road, top_speed: F64, head_start: F64) -> Sleigh {

@@ -1,0 +1,152 @@
+// These tests play the page, and read what it tells the mixer.
+import test_tabs { BrowserTab, css, open_tab, wait }
+import ./world/hearing { Source }
+import ./world/valley { Valley }
+import ./world/vector { toward }
+
+shared type Notes { orders: List<Order> = [] }
+
+Notes is Wiretap {
+  fn overhear(edit self, order: Order) { @orders.push(order) }
+}
+
+with test_tabs, Wiretap = Notes {}
+
+fn set_out_in(number: Int) -> BrowserTab {
+  tab = open_tab("/?valley={number}")
+  tab.set_frame_rate(10)
+  tab.click("Set out")
+  wait(200ms)
+  tab
+}
+
+fn cue_of(order: Order) -> Cue {
+  match order {
+    :play(_, cue) | :follow(cue) => cue
+  }
+}
+
+fn cues() -> List<Cue> { Wiretap.orders.map(cue_of) }
+fn last_cue() -> Cue { cues().last() else panic("the mixer has been told nothing") }
+
+// The scene that was last started, and its first cue.
+fn last_start() -> (Scene, Cue) {
+  for order in reverse Wiretap.orders {
+    if order is :play(scene, cue) { return (scene, cue) }
+  }
+
+  panic("no scene has been started")
+}
+
+// The browser's sines can differ from this machine's in their last bit.
+fn is_same_source(heard: Source, real: Source) -> Bool {
+  heard.voice == real.voice
+    and [0.0, 7.0, 300.0].all(time => heard.position(time).distance_to(real.position(time)) < 1e-6)
+}
+
+fn expect_start_of(valley: Valley) {
+  (scene, cue) = last_start()
+  expect scene.wind == valley.wind
+  expect scene.sources.size == 9 and scene.sources.count(source => source.voice == :sleigh) == 4
+  for i, source in valley.sources() { expect is_same_source(scene.sources[i], source) }
+  expect cue.listener == valley.start and cue.footfall is none
+  expect cue.time < 0.15 and cue.storm == 1.0 and cue.volume == 1.0
+}
+
+test "each walk starts the mixer on its own valley's buildings, sleighs, wind and start" {
+  set_time_limit(120s)
+
+  tab = set_out_in(412)
+  expect_start_of(Valley(412))
+  for (button, number) in [("Try again", 412), ("Next valley", 413)] {
+    tab.key_down("up")
+    wait(1s)
+    tab.key_up("up")
+    tab.click("Pause")
+    tab.click("Give up and see where I am")
+    wait(2s)
+    tab.click(button)
+    wait(200ms)
+    expect_start_of(Valley(number))
+  }
+}
+
+test "the mixer is told the time on every frame, and how she turns, walks and steps" {
+  set_time_limit(120s)
+
+  start = Valley(1).start
+  tab = set_out_in(1)
+  tab.point_at(css("div.gaze"), 900.0, 300.0)
+  tab.pointer_down()
+  tab.point_at(css("div.gaze"), 974.0, 300.0)
+  tab.pointer_up()
+  wait(800ms)
+  turned = last_cue()
+  expect turned.time.is_near(1.0, 0.11) and turned.listener.position == start.position
+  expect (turned.listener.heading - start.heading).to_degrees().is_near(18.5, 1e-6)
+
+  // She now faces west, with the wind behind her, and five seconds in snow are 14 m and 9 steps.
+  tab.key_down("up")
+  wait(5s)
+  walked = last_cue()
+  expect (walked.time - turned.time).is_near(5.0, 0.01)
+  west = start.position + toward(270.0.to_radians()) * 14.0
+  expect walked.listener.position.distance_to(west) < 0.05
+
+  told = cues()
+  for i in 1..told.size { expect 0.0 <= told[i].time - told[i - 1].time < 0.11 }
+  expect told.all(cue => cue.storm == 1.0 and cue.volume == 1.0)
+  for number in 1..=9 {
+    cue = told.first_where(each => each.footfall?.number == number) else panic("a step is missing")
+    step = cue.footfall else panic("it has a footfall")
+    expect step.ground == :snow and step.stance.position.distance_to(cue.listener.position) < 0.3
+  }
+}
+
+test "a pause silences the mixer, and it goes on from the same time and place" {
+  set_time_limit(120s)
+
+  tab = set_out_in(1)
+  tab.key_down("up")
+  wait(2s)
+  before = last_cue()
+  tab.click("Pause")
+  wait(3s)
+  expect last_start().0 == Scene {} and last_cue().storm == 0.0
+  tab.click("Walk on")
+  wait(200ms)
+  expect last_start().0.sources.size == 9 and last_start().1 == before
+}
+
+test "after a walk the storm dies in 6 seconds, and the village fades between 20 and 40" {
+  set_time_limit(120s)
+
+  tab = set_out_in(1)
+  tab.set_frame_rate(1)
+  wait(2s)
+  tab.click("Pause")
+  ended_at = cues().map(cue => cue.time).max() else 0.0
+  tab.click("Give up and see where I am")
+  for (seconds, total, storm, volume) in [
+    (3, 3.0, 0.5, 1.0), (17, 20.0, 0.0, 1.0), (10, 30.0, 0.0, 0.5), (10, 40.0, 0.0, 0.0),
+  ] {
+    wait(1s * seconds)
+    cue = last_cue()
+    expect cue.time.is_near(ended_at + total, 1e-6) and cue.listener == Valley(1).start
+    expect cue.storm.is_near(storm, 1e-6) and cue.volume.is_near(volume, 1e-6)
+  }
+}
+
+test "a lesson plays its own voice alone in calm air, from its first stroke, and then silence" {
+  set_time_limit(120s)
+
+  tab = open_tab("/")
+  tab.set_frame_rate(1)
+  tab.click("Hear the chapel")
+  wait(1s)
+  (scene, cue) = last_start()
+  expect scene.sources.map(source => source.voice) == [Voice.chapel_bell]
+  expect cue == Cue { time: 4.8 }
+  wait(4s)
+  expect last_start() == (Scene {}, Cue {})
+}
