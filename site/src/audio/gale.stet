@@ -1,8 +1,12 @@
 // The wind's own noise, which it makes at each ear, and more loudly at the windward one.
+import math { tau }
 import ../world/hearing { Side }
 import ../world/wind { gust }
 import ./channel { Instant }
 import ./noise { Band, Noise }
+
+// Her earmuffs dull the wind above this pitch.
+const muffled_hertz = 1136.0
 
 data Rush { roar: Band = Band {}, whistle: Band = Band {}, muffled: F64 = 0.0 }
 
@@ -13,6 +17,7 @@ pub fn Gale.new() -> Gale { Gale {} }
 // The storm is 1 in a whiteout, and 0 in calm air.
 pub fn Gale.mix(edit self, edit block: [F64], storm: F64, now: Instant, rate: F64) {
   force = gust(now.time)
+  smoothing = 1.0 - (-tau * muffled_hertz / rate).exp()
   for side in Side.all {
     facing = (now.wind.upwind() - now.listener.heading).sin() * side.sign
 
@@ -24,7 +29,7 @@ pub fn Gale.mix(edit self, edit block: [F64], storm: F64, now: Instant, rate: F6
     for frame in 0..block.size / 2 {
       white = @noise.next()
       rush = ear.roar.pass(white) + 0.6 * force * ear.whistle.pass(white)
-      ear.muffled += (rush - ear.muffled) * 0.2
+      ear.muffled += (rush - ear.muffled) * smoothing
       block[2 * frame + Int(side)] += ear.muffled * level
     }
   }

@@ -1,20 +1,34 @@
 // Measurements of sound, for tests that check what's actually heard.
 import math { tau }
 
-pub const rate = 32000.0
+// The rate is in samples a second.
+pub data Wave { rate: F64, samples: List<F64> = [] }
 
-pub fn rms(wave: [F64]) -> F64 {
-  (wave.sum(sample => sample * sample) / F64(wave.size)).sqrt()
+pub fn Wave.seconds(self) -> F64 { F64(@samples.size) / @rate }
+
+fn Wave.index_at(self, time: F64) -> Int { (time * @rate).round().to_int_clamped(0, @samples.size) }
+
+pub fn Wave.between(self, from: F64, to: F64) -> Wave {
+  Wave { rate: @rate, samples: @samples[@index_at(from)..@index_at(to)].list() }
+}
+
+fn rms_of(samples: [F64]) -> F64 { (math.dot(samples, samples) / F64(samples.size)).sqrt() }
+
+pub fn Wave.rms(self) -> F64 { rms_of(@samples) }
+
+// The loudness of each whole stretch of this many seconds.
+pub fn Wave.levels(self, seconds: F64) -> List<F64> {
+  size = @index_at(seconds)
+  List.filled_by(@samples.size / size, i => rms_of(@samples[i * size..(i + 1) * size]))
 }
 
 // The times at which the loudness jumps, as it does when a bell is struck.
-pub fn onsets(wave: [F64]) -> List<F64> {
-  window = 640
-  levels = List.filled_by(wave.size / window, i => rms(wave[i * window..(i + 1) * window]))
+pub fn Wave.onsets(self) -> List<F64> {
+  levels = @levels(0.02)
   loudest = levels.max() else 0.0
   var times = List<F64>()
   for i, level in levels {
-    time = F64(i * window) / rate
+    time = F64(i) / 50.0
     before = if i >= 2 { levels[i - 2] } else { 0.0 }
     is_new = time > (times.last() else -1.0) + 0.1
     if level > 0.4 * loudest and level > 1.7 * before and is_new { times.push(time) }
@@ -24,14 +38,21 @@ pub fn onsets(wave: [F64]) -> List<F64> {
 }
 
 // The amplitude of one frequency.
-pub fn strength(wave: [F64], hertz: F64) -> F64 {
-  turn = 2.0 * (tau * hertz / rate).cos()
+pub fn Wave.strength(self, hertz: F64) -> F64 {
+  turn = 2.0 * (tau * hertz / @rate).cos()
   var last = 0.0, before = 0.0
-  for sample in wave { (last, before) = (sample + turn * last - before, last) }
-  2.0 * (last * last + before * before - turn * last * before).sqrt() / F64(wave.size)
+  for sample in @samples { (last, before) = (sample + turn * last - before, last) }
+  2.0 * (last * last + before * before - turn * last * before).sqrt() / F64(@samples.size)
 }
 
-// This grows with the share of a sound that's high in pitch.
-pub fn brightness(wave: [F64]) -> F64 {
-  rms(List.filled_by(wave.size - 1, i => wave[i + 1] - wave[i])) / rms(wave)
+// How fast the wave changes, which weights it toward the high pitches, as hearing is.
+pub fn Wave.slope(self) -> Wave {
+  samples = List.filled_by(@samples.size - 1, i => (@samples[i + 1] - @samples[i]) * @rate)
+  Wave { rate: @rate, samples }
 }
+
+// This grows with the share of a sound that's high in pitch. For a pure tone it's about its hertz.
+pub fn Wave.brightness(self) -> F64 { @slope().rms() / (tau * @rms()) }
+
+// The loudness of the loudest tenth of a second.
+pub fn Wave.loudest(self) -> F64 { @levels(0.1).max() else 0.0 }

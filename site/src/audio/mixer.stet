@@ -33,7 +33,7 @@ pub type Order = play(Scene, Cue) | follow(Cue)
 data Step { channel: Channel, ends_at: F64 }
 
 pub type Mixer {
-  rate: F64,
+  pub readonly rate: F64,
   recordings: List<Recording>,
   scene: Scene = Scene {},
   cue: Cue = Cue {},

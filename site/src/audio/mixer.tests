@@ -6,197 +6,192 @@ import ../world/sleigh { Sleigh }
 import ../world/vector { at, toward }
 import ../world/village { Ground, landmarks }
 import ./lesson { Lesson }
-import ./measure { brightness, onsets, rate, rms, strength }
-
-data Heard { left: List<F64> = [], right: List<F64> = [] }
-
-// Like the page, this sends a cue about sixty times a second.
-fn listen(scene: Scene, seconds: F64, cue_at: fn(F64) -> Cue) -> Heard {
-  var mixer = Mixer(rate), heard = Heard {}, block = List.filled(256, F32(0.0))
-  mixer.play(scene, cue_at(0.0))
-  while F64(heard.left.size) < seconds * rate {
-    if heard.left.size % 512 == 0 { mixer.follow(cue_at(F64(heard.left.size) / rate)) }
-    mixer.fill(edit block)
-    for frame in 0..128 {
-      heard.left.push(F64(block[2 * frame]))
-      heard.right.push(F64(block[2 * frame + 1]))
-    }
-  }
-
-  heard
-}
-
-fn alone(voice: Voice, position: Vector, wind: Wind = Wind {}) -> Scene {
-  Scene { sources: [Source { voice, motion: :fixed(position) }], wind }
-}
-
-// She starts to listen just as the scene's bell is struck, if it has one.
-fn stand(scene: Scene, seconds: F64, heading: F64 = 0.0, storm: F64 = 0.0) -> Heard {
-  first_ms = scene.sources.filter_map(source => source.voice.bell).first()?.first_ms else 0
-  start = F64(first_ms) / 1000.0
-  listen(scene, seconds, time => Cue { time: start + time, listener: Listener { heading }, storm })
-}
-
-fn between(wave: [F64], from: F64, to: F64) -> [F64] {
-  wave[(from * rate).to_int_clamped(0, wave.size)..(to * rate).to_int_clamped(0, wave.size)]
-}
+import ./measure { Wave }
+import ./rig { Heard, alone, listen, mixer_at_each_rate, stand }
 
 // By how many samples the left ear is behind the right.
-fn Heard.lag(self) -> Int? {
-  likeness = List.filled_by(
-    61,
-    shift => math.dot(@left[shift..@left.size - 60 + shift], @right[30..@right.size - 30]),
-  )
-  (try likeness.find(try likeness.max())) - 30
+fn lag_of(heard: Heard) -> Int? {
+  (left, right, size) = (heard.left.samples, heard.right.samples, heard.left.samples.size)
+  likeness =
+    List.filled_by(81, shift => math.dot(left[shift..size - 80 + shift], right[40..size - 40]))
+  (try likeness.find(try likeness.max())) - 40
 }
 
 // The strongest whole frequency within 5% of this one.
-fn pitch_near(wave: [F64], hertz: Int) -> Int? {
-  List.filled_by(hertz / 10, i => hertz - hertz / 20 + i).max_by(each => strength(wave, F64(each)))
+fn pitch_near(wave: Wave, hertz: Int) -> Int? {
+  List.filled_by(hertz / 10, i => hertz - hertz / 20 + i).max_by(each => wave.strength(F64(each)))
 }
 
 test "a bell 331 meters away is heard a second late, with all its strokes" {
-  heard = stand(alone(:church_bell, at(0.0, 331.0)), 9.0)
-  expect onsets(heard.left) == [1.0, 2.5, 4.0]
+  mixer = mixer_at_each_rate()
+  heard = stand(mixer, alone(:church_bell, at(0.0, 331.0)), 9.0)
+  expect heard.left.onsets() == [1.0, 2.5, 4.0]
 }
 
 test "a sound reaches the nearer ear first, by as much as its angle says" {
-  // Sound crosses her 22 cm in 21.3 samples, and the lag is that times the sine of the angle.
-  // In the head's full shadow, the filter holds the far ear back by most of a sample more.
-  for (degrees, lag) in [(90.0, 22), (45.0, 15), (0.0, 0), (-25.0, -9), (-90.0, -22)] {
-    heard = stand(alone(:sleigh, toward(degrees.to_radians()) * 40.0), 0.5)
-    expect heard.lag() == lag
+  mixer = mixer_at_each_rate()
+
+  // Sound crosses her 22 cm in 21.3, 29.3 or 31.9 samples, and the lag is that times the sine of
+  // the angle. In the head's shadow, the filter holds the far ear back by up to a sample more.
+  lags = match mixer.rate.to_int_clamped(0) {
+    32000 => [22, 15, 0, -9, -22]
+    44100 => [30, 21, 0, -13, -30]
+    else => [33, 23, 0, -14, -33]
+  }
+
+  for i, degrees in [90.0, 45.0, 0.0, -25.0, -90.0] {
+    heard = stand(mixer, alone(:sleigh, toward(degrees.to_radians()) * 40.0), 0.5)
+    expect lag_of(heard) == lags[i]
   }
 }
 
 test "turning her head moves a bell from one ear to the other, and dulls it when it's behind" {
+  mixer = mixer_at_each_rate()
   east = alone(:chapel_bell, at(100.0, 0.0))
-  (north, south) = (stand(east, 1.0), stand(east, 1.0, heading: pi))
-  expect rms(north.right) > 2.0 * rms(north.left)
-  expect rms(south.left) > 2.0 * rms(south.right)
+  (north, south) = (stand(mixer, east, 1.0), stand(mixer, east, 1.0, heading: pi))
+  expect north.right.rms() > 2.0 * north.left.rms()
+  expect south.left.rms() > 2.0 * south.right.rms()
 
-  (facing, away) = (stand(east, 1.0, heading: pi / 2.0), stand(east, 1.0, heading: -pi / 2.0))
-  expect rms(facing.left).is_near(rms(facing.right), 1e-6)
-  expect brightness(away.left) < 0.8 * brightness(facing.left)
+  (facing, away) =
+    (stand(mixer, east, 1.0, heading: pi / 2.0), stand(mixer, east, 1.0, heading: -pi / 2.0))
+  expect facing.left.rms().is_near(facing.right.rms(), 1e-6)
+  expect away.left.brightness() < 0.8 * facing.left.brightness()
 
-  turning = listen(east, 2.0, time => Cue {
+  turning = listen(mixer, east, 2.0, time => Cue {
     time: 4.8 + time,
     listener: Listener { heading: min(time, 1.0) * pi },
   })
 
-  expect rms(between(turning.left, 1.3, 2.0)) > 2.0 * rms(between(turning.right, 1.3, 2.0))
+  expect turning.left.between(1.3, 2.0).rms() > 2.0 * turning.right.between(1.3, 2.0).rms()
 }
 
 test "a passing sleigh's bells are sharp as it comes, and flat as it goes" {
+  mixer = mixer_at_each_rate()
+
   // Jolts spread the lowest bell's pitch a little, and it's strongest at 1761 Hz. At 12 m/s that
   // becomes 1761 × 331 / (331 ∓ 12). The sleigh passes her after about 4.6 seconds.
   sleigh = Sleigh(Road.through([at(-500.0, 2.0), at(500.0, 2.0)]), 12.0, 0.225)
-  heard = stand(Scene { sources: [Source { voice: :sleigh, motion: :driven(sleigh) }] }, 9.0)
-  still = stand(alone(:sleigh, at(0.0, 2.0)), 3.0)
+  heard = stand(mixer, Scene { sources: [Source { voice: :sleigh, motion: :driven(sleigh) }] }, 9.0)
+  still = stand(mixer, alone(:sleigh, at(0.0, 2.0)), 3.0)
   expect pitch_near(still.left, 1760) == 1761
-  expect pitch_near(between(heard.left, 0.0, 3.0), 1760) == 1827
-  expect pitch_near(between(heard.right, 6.0, 9.0), 1760) == 1699
+  expect pitch_near(heard.left.between(0.0, 3.0), 1760) == 1827
+  expect pitch_near(heard.right.between(6.0, 9.0), 1760) == 1699
 }
 
 test "her own walking shifts a bell's pitch too" {
+  mixer = mixer_at_each_rate()
+
   // At 4.2 m/s, the bell's 784 Hz becomes 784 × (331 + 4.2) / 331.
   school = alone(:school_bell, at(0.0, 200.0))
-  heard = listen(school, 1.1, time => Cue {
+  heard = listen(mixer, school, 1.1, time => Cue {
     time: 7.4 + time,
     listener: Listener { position: at(0.0, 4.2 * time) },
   })
 
-  expect pitch_near(between(heard.left, 0.6, 1.1), 784) == 794
+  expect pitch_near(heard.left.between(0.6, 1.1), 784) == 794
 }
 
 test "the mill is heard from 300 meters downwind, but not from as far upwind" {
+  mixer = mixer_at_each_rate()
   wind = Wind { bearing: 0.0, strength: 0.3 }
-  expect rms(stand(alone(:mill, at(0.0, -300.0), wind: wind), 4.0).left) > 0.003
-  expect rms(stand(alone(:mill, at(0.0, 300.0), wind: wind), 4.0).left) == 0.0
+  expect stand(mixer, alone(:mill, at(0.0, -300.0), wind: wind), 4.0).left.rms() > 0.003
+  expect stand(mixer, alone(:mill, at(0.0, 300.0), wind: wind), 4.0).left.rms() == 0.0
 }
 
 test "the wind is louder in the windward ear" {
-  from_west = stand(Scene { wind: Wind { bearing: pi / 2.0 } }, 2.0, storm: 1.0)
-  expect rms(from_west.left) > 2.0 * rms(from_west.right)
+  mixer = mixer_at_each_rate()
+  from_west = stand(mixer, Scene { wind: Wind { bearing: pi / 2.0 } }, 2.0, storm: 1.0)
+  expect from_west.left.rms() > 2.0 * from_west.right.rms()
 }
 
-// The loudest tenth of a second, weighted toward the high pitches, as hearing is.
-fn loudest(wave: [F64]) -> F64 {
-  wave.chunks(3200)
-      .map(part => rms(List.filled_by(part.size - 1, i => part[i + 1] - part[i])))
-      .max()
-    else 0.0
-}
-
-test "a landmark that only just counts as heard is still louder than the hardest gust" {
-  gale = loudest(stand(Scene {}, 30.0, storm: 1.0).left)
-  for place in landmarks {
-    edge = at(0.0, 0.995 * place.voice.reach)
-    expect is_audible(place.voice, edge, Vector {}, Wind {})
-    expect loudest(stand(alone(place.voice, edge), 5.0).left) > gale
+test "the wind is as loud and as bright on any device" {
+  usual = stand(Mixer(48000.0), Scene {}, 6.0, storm: 1.0).left
+  for rate in [32000.0, 44100.0, 96000.0] {
+    wind = stand(Mixer(rate), Scene {}, 6.0, storm: 1.0).left
+    expect (wind.rms() / usual.rms()).is_near(1.0, 0.05)
+    expect (wind.brightness() / usual.brightness()).is_near(1.0, 0.05)
   }
 }
 
-fn step_on(ground: Ground) -> List<F64> {
+test "a landmark that only just counts as heard is still louder than the hardest gust" {
+  mixer = mixer_at_each_rate()
+  gale = stand(mixer, Scene {}, 30.0, storm: 1.0).left.slope().loudest()
+  for place in landmarks {
+    edge = at(0.0, 0.995 * place.voice.reach)
+    expect is_audible(place.voice, edge, Vector {}, Wind {})
+    expect stand(mixer, alone(place.voice, edge), 5.0).left.slope().loudest() > gale
+  }
+}
+
+fn step_on(mixer: Mixer, ground: Ground) -> Wave {
   footfall = Footfall { number: 3, time: 0.5, stance: Listener {}, ground }
-  listen(Scene {}, 3.0, time => Cue {
+  listen(mixer, Scene {}, 3.0, time => Cue {
     time,
     footfall: if time < 0.5 { none } else { footfall },
   }).left
 }
 
 test "a step sounds once, and like its ground" {
-  (road, snow) = (step_on(:road), step_on(:snow))
-  expect brightness(road) > 1.3 * brightness(snow)
+  mixer = mixer_at_each_rate()
+  (road, snow) = (step_on(mixer, :road), step_on(mixer, :snow))
+  expect road.brightness() > 1.3 * snow.brightness()
   for wave in [road, snow] {
-    expect rms(between(wave, 0.5, 1.0)) > 0.003
-    expect rms(between(wave, 0.0, 0.5)) == 0.0 and rms(between(wave, 1.0, 3.0)) == 0.0
+    expect wave.between(0.5, 1.0).rms() > 0.003
+    expect wave.between(0.0, 0.5).rms() == 0.0 and wave.between(1.0, 3.0).rms() == 0.0
   }
 }
 
 test "a stale cue adds no stroke, and stalled sound catches up with the page" {
+  mixer = mixer_at_each_rate()
   church = alone(:church_bell, at(0.0, 331.0))
-  stale = listen(church, 9.0, time => Cue { time: if 1.2 < time < 2.0 { 0.5 } else { time } })
-  expect onsets(stale.left) == [1.0, 2.5, 4.0]
+  stale =
+    listen(mixer, church, 9.0, time => Cue { time: if 1.2 < time < 2.0 { 0.5 } else { time } })
+  expect stale.left.onsets() == [1.0, 2.5, 4.0]
 
   // The page is suddenly seven seconds ahead, so the next peal arrives at 5 and not at 12.
-  stalled = listen(church, 6.0, time => Cue { time: if time > 4.5 { time + 7.0 } else { time } })
-  expect (onsets(stalled.left).last() else 0.0).is_near(5.0, 0.03)
+  stalled =
+    listen(mixer, church, 6.0, time => Cue { time: if time > 4.5 { time + 7.0 } else { time } })
+  expect (stalled.left.onsets().last() else 0.0).is_near(5.0, 0.03)
 }
 
 test "a pause fades a bell out at its own pitch" {
-  var mixer = Mixer(rate), block = List.filled(256, F32(0.0)), wave = List<F64>()
+  var mixer = mixer_at_each_rate(), block = List.filled(256, F32(0.0))
+  var wave = Wave { rate: mixer.rate }
   mixer.play(alone(:school_bell, at(0.0, 230.0)), Cue {
     time: 7.4,
     listener: Listener { position: at(0.0, 200.0) },
   })
 
-  for count in 0..100 {
-    if count == 75 { mixer.play(Scene {}, Cue {}) }
+  while wave.seconds() < 0.4 {
+    if wave.seconds() >= 0.3 { mixer.play(Scene {}, Cue {}) }
     mixer.fill(edit block)
-    for frame in 0..128 { wave.push(F64(block[2 * frame])) }
+    for frame in 0..128 { wave.samples.push(F64(block[2 * frame])) }
   }
 
-  expect strength(between(wave, 0.3, 0.34), 784.0) > 0.4 * strength(between(wave, 0.26, 0.3), 784.0)
-  expect rms(between(wave, 0.35, 0.4)) == 0.0
+  expect wave.between(0.3, 0.34).strength(784.0) > 0.4 * wave.between(0.26, 0.3).strength(784.0)
+  expect wave.between(0.35, 0.4).rms() == 0.0
 }
 
-fn attend(voice: Voice) -> Heard {
+fn attend(mixer: Mixer, voice: Voice) -> Heard {
   shown = Lesson(voice)
-  listen(shown.scene, F64(shown.length.ms()) / 1000.0, time => Cue { time: shown.start + time })
+  listen(mixer, shown.scene, F64(shown.length.ms()) / 1000.0, time => Cue {
+    time: shown.start + time,
+  })
 }
 
 test "a bell's lesson is one whole peal, and the sleigh's goes from left to right" {
+  mixer = mixer_at_each_rate()
   for (voice, strokes) in [(Voice.church_bell, 3), (Voice.chapel_bell, 2), (Voice.school_bell, 5)] {
-    expect onsets(attend(voice).left).size == strokes
+    expect attend(mixer, voice).left.onsets().size == strokes
   }
 
-  heard = attend(:sleigh)
-  expect rms(between(heard.left, 0.0, 3.0)) > 2.0 * rms(between(heard.right, 0.0, 3.0))
-  expect rms(between(heard.right, 6.0, 9.0)) > 2.0 * rms(between(heard.left, 6.0, 9.0))
+  heard = attend(mixer, :sleigh)
+  expect heard.left.between(0.0, 3.0).rms() > 2.0 * heard.right.between(0.0, 3.0).rms()
+  expect heard.right.between(6.0, 9.0).rms() > 2.0 * heard.left.between(6.0, 9.0).rms()
 }
 
 test "the page can fade the valley out for good" {
-  heard = listen(alone(:mill, at(0.0, 30.0)), 3.0, time => Cue { time, volume: 1.0 - time })
-  expect rms(between(heard.left, 0.0, 1.0)) > 0.003 and rms(between(heard.left, 1.1, 3.0)) == 0.0
+  mixer = mixer_at_each_rate()
+  heard = listen(mixer, alone(:mill, at(0.0, 30.0)), 3.0, time => Cue { time, volume: 1.0 - time })
+  expect heard.left.between(0.0, 1.0).rms() > 0.003 and heard.left.between(1.1, 3.0).rms() == 0.0
 }
