@@ -48,7 +48,12 @@ pub type Mixer {
 }
 
 pub fn Mixer.new(rate: F64) -> Mixer {
-  Mixer { rate, recordings: Voice.all.map(instruments.record) }
+  Mixer.with_recordings(rate, Voice.all.map(instruments.record))
+}
+
+// There's a recording for each voice, in order.
+pub fn Mixer.with_recordings(rate: F64, take recordings: List<Recording>) -> Mixer {
+  Mixer { rate, recordings }
 }
 
 pub fn Mixer.obey(edit self, order: Order) {
