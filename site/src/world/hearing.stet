@@ -46,15 +46,55 @@ pub data Arrival { origin: Vector, made_at: F64, gain: F64 }
 
 // What is reaching a point from this source at a time.
 pub fn Source.heard_at(self, point: Vector, time: F64, wind: Wind) -> Arrival {
+  // A building's sound comes from the building, and a sleigh's from a point on its road.
+  claim match @motion {
+    :fixed(site) => identical(result.origin, site)
+    :driven(sleigh) => sleigh.road.passes_through(result.origin)
+  }
+
+  // It left there one travel time ago, and has faded over that same way.
+  claim identical(result.made_at, time - travel_time(result.origin - point, @voice.height))
+  claim identical(result.gain, gain(@voice, result.origin, point, wind))
+
   // A sleigh has moved on since it made the sound. It's about thirty times slower than sound, so
   // each round makes the error that much smaller.
   var origin = Vector {}, made_at = time
   for _ in 0..4 {
     origin = @position(made_at)
-    made_at = time - origin.distance_to(point).hypot(@voice.height) / speed_of_sound
+    made_at = time - travel_time(origin - point, @voice.height)
   }
 
   Arrival { origin, made_at, gain: gain(@voice, origin, point, wind) }
+}
+
+// The seconds that a sound takes to come from so far along the ground, and so far above it.
+fn travel_time(way: Vector, height: F64) -> F64 {
+  // In that time, a wave at 331 m/s spreads just as far as the straight line is long.
+  claim if way.is_within(2000.0) and height.abs() <= 100.0 {
+    radius = 331.0 * result
+    result >= 0.0
+      and (radius * radius - (way.x * way.x + way.y * way.y + height * height)).abs() <= 1e-6
+  }
+
+  (way.dot(way) + height * height).sqrt() / speed_of_sound
+}
+
+// Her right ear is this far from the middle of her head, and her left as far the other way. If a
+// source is at all to her right, its sound gets to that ear first.
+pub proof fn nearer_ear_hears_first(way: Vector, right: Vector, height: F64) {
+  require way.is_within(1000.0), right.is_within(1.0), height.abs() <= 100.0
+  require way.dot(right) >= 1e-5
+
+  claim travel_time(way - right, height) < travel_time(way + right, height)
+
+  (near, far) = (way - right, way + right)
+  prove near.is_within(2000.0) and far.is_within(2000.0)
+  prove (far.x * far.x + far.y * far.y + height * height)
+      - (near.x * near.x + near.y * near.y + height * height)
+    >= 3e-5
+  (short, long) = (331.0 * travel_time(near, height), 331.0 * travel_time(far, height))
+  prove short * short < long * long
+  prove short < long
 }
 
 pub fn gain(voice: Voice, from: Vector, to: Vector, wind: Wind) -> F64 {

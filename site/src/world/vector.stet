@@ -17,7 +17,20 @@ pub fn Vector.bearing_to(self, other: Vector) -> F64 { (other.x - @x).atan2(othe
 pub fn Vector.turned_right(self) -> Vector { at(@y, -@x) }
 
 // The point that's a share of the way from here to another.
-pub fn Vector.part_way(self, to: Vector, share: F64) -> Vector { self + (to - self) * share }
+pub fn Vector.part_way(self, to: Vector, share: F64) -> Vector {
+  // It's their weighted mean, to within a nanometer, so it's on the line between them.
+  claim if @is_within(1000.0) and to.is_within(1000.0) and 0.0 <= share <= 1.0 {
+    (result.x - ((1.0 - share) * @x + share * to.x)).abs() <= 1e-9
+      and (result.y - ((1.0 - share) * @y + share * to.y)).abs() <= 1e-9
+  }
+
+  self + (to - self) * share
+}
+
+// A claim about rounding needs a bound on its numbers. A valley is 600 meters long.
+pub spec fn Vector.is_within(self, meters: F64) -> Bool {
+  @x.abs() <= meters and @y.abs() <= meters
+}
 
 // The shortest turn from one bearing to another. A turn to the right is positive.
 pub fn turn_between(from: F64, to: F64) -> F64 { (to - from + pi).floor_mod(tau) - pi }
