@@ -3,6 +3,7 @@ import math { tau }
 import ../world/hearing { Listener, Side, Source }
 import ../world/vector { toward }
 import ../world/wind { Wind }
+import ./belfry { Belfry }
 import ./recording { Recording }
 
 // A head shades the pitches above this much more than those below.
@@ -15,23 +16,46 @@ Reception is vector
 // `lows` is the state of the filter that splits the sound in two.
 data Ear { reception: Reception? = none, lows: F64 = 0.0 }
 
-// The recording began at `started_at`, on the valley's clock.
-pub type Channel { pub readonly source: Source, started_at: F64, ears: [Ear; 2] = [Ear {}, Ear {}] }
-
-pub fn Channel.new(source: Source, started_at: F64 = 0.0) -> Channel {
-  Channel { source, started_at }
+// The recording began at `started_at`, on the valley's clock. A bell's belfry sets that.
+pub type Channel {
+  pub readonly source: Source,
+  started_at: F64,
+  belfry: Belfry?,
+  ears: [Ear; 2] = [Ear {}, Ear {}],
 }
 
-// How things stand at the end of a block of samples.
-pub data Instant { time: F64, listener: Listener, wind: Wind }
+pub fn Channel.new(source: Source, started_at: F64 = 0.0) -> Channel {
+  Channel { source, started_at, belfry: source.voice.bell.map(bell => Belfry(bell)) }
+}
+
+// How things stand at the end of a block of samples. `skipped_ms` adds up the clock's jumps.
+pub data Instant { time: F64, listener: Listener, wind: Wind, skipped_ms: Int = 0 }
+
+// Lets a bell's ringer keep up with what she's hearing. Call it before each block is mixed.
+pub fn Channel.toll(edit self, now: Instant, may_strike: Bool) {
+  if edit @belfry is some(belfry) {
+    made_at = @source.heard_at(now.listener.position, now.time, now.wind).made_at
+    @started_at = belfry.advance(made_at, now.skipped_ms, may_strike) else @started_at
+  }
+}
+
+pub fn Channel.is_just_struck(self) -> Bool { @belfry?.is_just_struck() else false }
+
+// Gets ready to go on from another time and place, after a silence.
+pub fn Channel.break_off(edit self) {
+  @ears = [Ear {}, Ear {}]
+  if edit @belfry is some(belfry) { belfry.damp() }
+}
 
 // Adds this source to a block of left and right samples. Each ear glides from what it heard at the
 // end of the last block to what it hears now, so a shrinking path plays the recording faster.
 pub fn Channel.mix(edit self, edit block: [F64], recording: Recording, now: Instant, rate: F64) {
   frames = block.size / 2
   smoothing = 1.0 - (-tau * shadow_hertz / rate).exp()
+  is_sounding = @belfry?.is_ringing() else true
   for side in Side.all {
-    to = receive(@source, side, now)
+    arriving = receive(@source, side, now)
+    to = if is_sounding { arriving } else { Reception { made_at: arriving.made_at } }
     from = @ears[Int(side)].reception else to
     var lows = @ears[Int(side)].lows
     if from.bass + to.bass > 0.0 {

@@ -5,6 +5,7 @@ import ../world/journey { Footfall }
 import ../world/vector { Vector }
 import ../world/voice { Voice }
 import ../world/wind { Wind }
+import ./belfry { whole_ms }
 import ./channel { Channel, Instant }
 import ./gale { Gale }
 import ./instruments { step_seconds, step_slots }
@@ -35,7 +36,7 @@ data Step { channel: Channel, ends_at: F64 }
 pub type Mixer {
   pub readonly rate: F64,
   recordings: List<Recording>,
-  scene: Scene = Scene {},
+  next_scene: Scene? = none,
   cue: Cue = Cue {},
   now: Instant = Instant { time: 0.0, listener: Listener {}, wind: Wind {} },
   eased_position: Vector = Vector {},
@@ -44,7 +45,7 @@ pub type Mixer {
   steps: List<Step> = [],
   gale: Gale = Gale(),
   volume: F64 = 0.0,
-  is_changing_scene: Bool = false,
+  is_fading_out: Bool = false,
 }
 
 pub fn Mixer.new(rate: F64) -> Mixer {
@@ -65,14 +66,14 @@ pub fn Mixer.obey(edit self, order: Order) {
 
 // Fades out, and then starts this scene from the latest cue.
 fn Mixer.play(edit self, scene: Scene, cue: Cue) {
-  @scene = scene
+  @next_scene = scene
   @cue = cue
-  @is_changing_scene = true
+  @is_fading_out = true
 }
 
 fn Mixer.follow(edit self, cue: Cue) {
-  // A cue that comes late never turns the clock back, since that could repeat a bell's stroke.
-  if cue.time > @now.time + longest_lag { @is_changing_scene = true }
+  // A cue can come late, so one that's behind never turns the clock back.
+  if cue.time > @now.time + longest_lag { @is_fading_out = true }
   if cue.footfall is some(footfall) and cue.footfall != @cue.footfall { @tread(footfall) }
   @cue = cue
 }
@@ -90,12 +91,13 @@ fn Mixer.tread(edit self, footfall: Footfall) {
 
 // Fills a block with left and right samples in turn.
 pub fn Mixer.fill(edit self, edit output: [F32]) {
-  if @is_changing_scene and @volume == 0.0 { @start_scene() }
+  if @is_fading_out and @volume == 0.0 { @start_again() }
   @advance(F64(output.size / 2) / @rate)
 
   var block = List.filled(output.size, 0.0)
   @gale.mix(edit block, @storm, @now, @rate)
   for edit each in @channels {
+    each.toll(@now, not @is_fading_out)
     each.mix(edit block, @recordings[Int(each.source.voice)], @now, @rate)
   }
 
@@ -103,19 +105,29 @@ pub fn Mixer.fill(edit self, edit output: [F32]) {
     step.channel.mix(edit block, @recordings[Int(step.channel.source.voice)], @now, @rate)
   }
 
-  change = (if @is_changing_scene { -0.5 } else { 0.5 }) / (fade_seconds * @rate)
+  // If the scene is to go on, a stroke that has only just fallen gets time to be heard.
+  is_held = @next_scene is none and @channels.any(each => each.is_just_struck())
+  change = (if @is_fading_out and not is_held { -0.5 } else { 0.5 }) / (fade_seconds * @rate)
   for i, sample in block {
     @volume = max(min(@volume + change, @cue.volume), 0.0)
     output[i] = F32(limit(sample * @volume))
   }
 }
 
-fn Mixer.start_scene(edit self) {
-  @now = Instant { time: @cue.time, listener: @cue.listener, wind: @scene.wind }
+// Once it's silent, the mixer can jump to the cue's time and place, and to another scene.
+fn Mixer.start_again(edit self) {
+  if @next_scene.take() is some(scene) {
+    @channels = scene.sources.map(source => Channel(source))
+    @now.wind = scene.wind
+  }
+
+  for edit each in @channels { each.break_off() }
+  @now.skipped_ms += whole_ms(@cue.time - @now.time)
+  @now.time = @cue.time
+  @now.listener = @cue.listener
   @eased_position = @cue.listener.position
-  @channels = @scene.sources.map(source => Channel(source))
   @steps.clear()
-  @is_changing_scene = false
+  @is_fading_out = false
 }
 
 // Cues come in jumps, so the listener eases after them. Her position is eased twice, because any
@@ -126,7 +138,7 @@ fn Mixer.advance(edit self, seconds: F64) {
   @steps.retain(step => step.ends_at > time)
 
   // While a scene fades out, the cue is already for the next one.
-  if @is_changing_scene { return }
+  if @is_fading_out { return }
   share = 1.0 - (-seconds / 0.05).exp()
   @now.listener.heading += (@cue.listener.heading - @now.listener.heading) * share
   @eased_position = @eased_position.part_way(@cue.listener.position, share)

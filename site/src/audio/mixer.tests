@@ -148,10 +148,17 @@ test "a stale cue adds no stroke, and stalled sound catches up with the page" {
     listen(mixer, church, 9.0, time => Cue { time: if 1.2 < time < 2.0 { 0.5 } else { time } })
   expect stale.left.onsets() == [1.0, 2.5, 4.0]
 
-  // The page is suddenly seven seconds ahead, so the next peal arrives at 5 and not at 12.
+  // The page is suddenly seven seconds ahead, so peals are due at 5 and 16, and not at 12. The one
+  // at 5 is left out, since it would run on from the last and make six strokes.
   stalled =
-    listen(mixer, church, 6.0, time => Cue { time: if time > 4.5 { time + 7.0 } else { time } })
-  expect (stalled.left.onsets().last() else 0.0).is_near(5.0, 0.03)
+    listen(mixer, church, 17.0, time => Cue { time: if time > 4.5 { time + 7.0 } else { time } })
+  expect stalled.left.onsets().size == 4
+  expect stalled.left.onsets()[3].is_near(16.0, 0.03)
+
+  // After a proper rest, the very next peal is on time.
+  rested =
+    listen(mixer, church, 9.0, time => Cue { time: if time > 6.5 { time + 4.0 } else { time } })
+  expect (rested.left.onsets().last() else 0.0).is_near(8.0, 0.03)
 }
 
 test "a pause fades a bell out at its own pitch" {
