@@ -16,13 +16,14 @@ pub var has_failed = false
 // The sound that's being played by itself, on the title.
 pub var learning: Voice? = none
 
-// The mixer starts afresh whenever this changes.
+// The mixer starts afresh whenever this changes. A pause is part of its walk, so that the mixer
+// remembers how far each bell has got.
 type Program = silence | lesson(Voice) | walk(Int)
 
 live program: Program = match game.phase {
-  :walking | :ended => :walk(game.walks_begun)
+  :walking | :paused | :ended => :walk(game.walks_begun)
   :title if @learning is some(voice) => :lesson(voice)
-  :title | :paused => :silence
+  :title => :silence
 }
 
 // A browser allows sound only after a click or a key press, so call this from one.
@@ -65,6 +66,7 @@ fn current_cue() -> Cue {
     footfall: game.journey.footfalls.last(),
     storm: 1.0 - game.clearness,
     volume: min(2.0 - game.lingered / encore_seconds, 1.0),
+    is_paused: game.phase == :paused,
   }
 }
 
@@ -108,6 +110,6 @@ task play {
     }
 
     // This doesn't wait for a frame, as a hidden tab gets none and would never fall silent.
-    await until @program != playing or (playing is :walk(_) and game.time != cue.time)
+    await until @program != playing or (playing is :walk(_) and current_cue() != cue)
   }
 }

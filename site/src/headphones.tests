@@ -50,7 +50,7 @@ fn expect_start_of(valley: Valley) {
   expect scene.sources.size == 9 and scene.sources.count(source => source.voice == :sleigh) == 4
   for i, source in valley.sources() { expect is_same_source(scene.sources[i], source) }
   expect cue.listener == valley.start and cue.footfall is none
-  expect cue.time < 0.15 and cue.storm == 1.0 and cue.volume == 1.0
+  expect cue.time < 0.15 and cue.storm == 1.0 and cue.volume == 1.0 and not cue.is_paused
 }
 
 test "each walk starts the mixer on its own valley's buildings, sleighs, wind and start" {
@@ -95,7 +95,7 @@ test "the mixer is told the time on every frame, and how she turns, walks and st
 
   told = cues()
   for i in 1..told.size { expect 0.0 <= told[i].time - told[i - 1].time < 0.11 }
-  expect told.all(cue => cue.storm == 1.0 and cue.volume == 1.0)
+  expect told.all(cue => cue.storm == 1.0 and cue.volume == 1.0 and not cue.is_paused)
   for number in 1..=9 {
     cue = told.first_where(each => each.footfall?.number == number) else panic("a step is missing")
     step = cue.footfall else panic("it has a footfall")
@@ -109,13 +109,20 @@ test "a pause silences the mixer, and it goes on from the same time and place" {
   tab = set_out_in(1)
   tab.key_down("up")
   wait(2s)
-  before = last_cue()
-  tab.click("Pause")
-  wait(3s)
-  expect last_start().0 == Scene {} and last_cue().storm == 0.0
-  tab.click("Walk on")
-  wait(200ms)
-  expect last_start().0.sources.size == 9 and last_start().1 == before
+  for pause in ["button", "hidden tab"] {
+    before = last_cue()
+    if pause == "button" { tab.click("Pause") } else { tab.hide() }
+    wait(3s)
+    expect not before.is_paused and last_cue() == Cue { ..before, is_paused: true }
+    tab.show()
+    told = cues().size
+    tab.click("Walk on")
+    wait(200ms)
+    expect cues()[told] == before
+  }
+
+  // If it were started afresh, it would forget how far each bell had got.
+  expect Wiretap.orders.count(order => order is :play(_, _)) == 1
 }
 
 test "after a walk the storm dies in 6 seconds, and the village fades between 20 and 40" {
@@ -134,6 +141,7 @@ test "after a walk the storm dies in 6 seconds, and the village fades between 20
     cue = last_cue()
     expect cue.time.is_near(ended_at + total, 1e-6) and cue.listener == Valley(1).start
     expect cue.storm.is_near(storm, 1e-6) and cue.volume.is_near(volume, 1e-6)
+    expect not cue.is_paused
   }
 }
 

@@ -26,6 +26,7 @@ pub data Cue {
   footfall: Footfall? = none,
   storm: F64 = 0.0,
   volume: F64 = 1.0,
+  is_paused: Bool = false,
 }
 
 // All that the page can tell the mixer.
@@ -73,7 +74,7 @@ fn Mixer.play(edit self, scene: Scene, cue: Cue) {
 
 fn Mixer.follow(edit self, cue: Cue) {
   // A cue can come late, so one that's behind never turns the clock back.
-  if cue.time > @now.time + longest_lag { @is_fading_out = true }
+  if cue.is_paused or cue.time > @now.time + longest_lag { @is_fading_out = true }
   if cue.footfall is some(footfall) and cue.footfall != @cue.footfall { @tread(footfall) }
   @cue = cue
 }
@@ -91,7 +92,15 @@ fn Mixer.tread(edit self, footfall: Footfall) {
 
 // Fills a block with left and right samples in turn.
 pub fn Mixer.fill(edit self, edit output: [F32]) {
-  if @is_fading_out and @volume == 0.0 { @start_again() }
+  if @is_fading_out and @volume == 0.0 {
+    if @cue.is_paused {
+      output.fill(0.0)
+      return
+    }
+
+    @start_again()
+  }
+
   @advance(F64(output.size / 2) / @rate)
 
   var block = List.filled(output.size, 0.0)
@@ -137,7 +146,7 @@ fn Mixer.advance(edit self, seconds: F64) {
   @now.time = time
   @steps.retain(step => step.ends_at > time)
 
-  // While a scene fades out, the cue is already for the next one.
+  // While the sound fades out, the cue may already be for another scene.
   if @is_fading_out { return }
   share = 1.0 - (-seconds / 0.05).exp()
   @now.listener.heading += (@cue.listener.heading - @now.listener.heading) * share

@@ -161,16 +161,14 @@ test "a stale cue adds no stroke, and stalled sound catches up with the page" {
   expect (rested.left.onsets().last() else 0.0).is_near(8.0, 0.03)
 }
 
-test "a pause fades a bell out at its own pitch" {
+test "a pause or a change of scene fades a bell out at its own pitch" {
+  cue = Cue { time: 7.4, listener: Listener { position: at(0.0, 200.0) } }
+  order = each(Order.follow(Cue { ..cue, is_paused: true }), Order.play(Scene {}, Cue {}))
   var mixer = mixer_at_each_rate(), block = List.filled(256, F32(0.0))
   var wave = Wave { rate: mixer.rate }
-  mixer.play(alone(:school_bell, at(0.0, 230.0)), Cue {
-    time: 7.4,
-    listener: Listener { position: at(0.0, 200.0) },
-  })
-
+  mixer.obey(:play(alone(:school_bell, at(0.0, 230.0)), cue))
   while wave.seconds() < 0.4 {
-    if wave.seconds() >= 0.3 { mixer.play(Scene {}, Cue {}) }
+    if wave.seconds() >= 0.3 { mixer.obey(order) }
     mixer.fill(edit block)
     for frame in 0..128 { wave.samples.push(F64(block[2 * frame])) }
   }
