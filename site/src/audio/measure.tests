@@ -56,3 +56,28 @@ pub fn Wave.brightness(self) -> F64 { @slope().rms() / (tau * @rms()) }
 
 // The loudness of the loudest tenth of a second.
 pub fn Wave.loudest(self) -> F64 { @levels(0.1).max() else 0.0 }
+
+// The third of an octave around a pitch. One sound covers another mostly within such a band.
+pub fn Wave.band(self, hertz: F64) -> Wave {
+  angle = tau * hertz / @rate
+  (width, turn) = (angle.sin() / 8.6, 2.0 * angle.cos())
+  var samples = copy @samples
+  for _ in 0..2 {
+    var x1 = 0.0, x2 = 0.0, y1 = 0.0, y2 = 0.0
+    for edit sample in samples {
+      // The tiny term keeps silence out of the smallest floats, which are very slow.
+      y = (width * (sample - x2) + turn * y1 - (1.0 - width) * y2) / (1.0 + width) + 1e-30
+      (x1, x2, y1, y2) = (sample, x1, y, y1)
+      sample = y
+    }
+  }
+
+  Wave { rate: @rate, samples }
+}
+
+test "a band keeps its own pitch, and all but loses one that's an octave away" {
+  samples = List.filled_by(48000, i => (tau * 880.0 * F64(i) / 48000.0).sin())
+  tone = Wave { rate: 48000.0, samples }
+  expect (tone.band(880.0).rms() / tone.rms()).is_near(1.0, 0.01)
+  for hertz in [440.0, 1760.0] { expect tone.band(hertz).rms() < 0.03 * tone.rms() }
+}
