@@ -23,13 +23,22 @@ CHAPEL, SCHOOL = 880, 1568
 TAP = """
 const connect = AudioNode.prototype.connect;
 const ears = [];
+let splitter;
 AudioNode.prototype.connect = function (target) {
-  const splitter = connect.call(this, new ChannelSplitterNode(this.context));
+  splitter = connect.call(this, new ChannelSplitterNode(this.context));
   for (const side of [0, 1]) {
     const ear = new AnalyserNode(this.context, { fftSize: 8192, smoothingTimeConstant: 0 });
     ears[side] = connect.call(splitter, ear, side);
   }
   return connect.call(this, target);
+};
+window.levels = [];
+window.meterLeftEar = async hertz => {
+  await splitter.context.audioWorklet.addModule("/meter.js");
+  const options = { numberOfOutputs: 0, processorOptions: { hertz } };
+  const meter = new AudioWorkletNode(splitter.context, "meter", options);
+  meter.port.onmessage = event => levels.push(event.data);
+  connect.call(splitter, meter, 0);
 };
 window.loudness = side => {
   const wave = new Float32Array(8192);
@@ -41,6 +50,27 @@ window.decibels = (side, hertz) => {
   ears[side].getFloatFrequencyData(spectrum);
   return Math.max(spectrum[Math.round(hertz * 8192 / ears[side].context.sampleRate)], -200);
 };
+"""
+
+# This gives one pitch's level in each 50 ms. It's on the audio thread, so it misses no sample.
+METER = b"""
+registerProcessor("meter", class extends AudioWorkletProcessor {
+  count = 0; x = 0; y = 0;
+  constructor({ processorOptions: { hertz } }) {
+    super();
+    this.step = 2 * Math.PI * hertz / sampleRate;
+  }
+  process([[wave = []]]) {
+    for (const sample of wave) {
+      this.x += sample * Math.cos(this.step * this.count);
+      this.y += sample * Math.sin(this.step * this.count);
+      if (++this.count < 0.05 * sampleRate) continue;
+      this.port.postMessage(2 * Math.hypot(this.x, this.y) / this.count);
+      this.count = this.x = this.y = 0;
+    }
+    return true;
+  }
+});
 """
 
 
@@ -100,6 +130,19 @@ class Browser:
         near, far = self.run(f"[decibels({side}, {hertz}), decibels({1 - side}, {hertz})]")
         return near > -68 and near > far + 3.5
 
+    def peals(self):
+        """How many strokes the meter got before each rest of 2.5 seconds. A pause isn't a rest."""
+        counts, strokes, quiet, has_faded = [], 0, 0, True
+        for level in filter(None, self.run("levels")):
+            quiet += 1
+            if has_faded and level > 0.012:
+                strokes, quiet, has_faded = strokes + 1, 0, False
+            has_faded = has_faded or level < 0.006
+            if strokes and quiet == 50:
+                counts.append(strokes)
+                strokes = 0
+        return counts
+
     def close(self):
         self.process.stdin.close()
         self.process.wait()
@@ -120,21 +163,36 @@ def play(browser):
     browser.click("Mill")
     eventually("a lesson is heard", sound)
     eventually("the lesson ends", silence)
+    browser.run(f"meterLeftEar({SCHOOL})")
     browser.click("Set out")
     eventually("something louder than the wind is heard", sound)
 
     # At the first valley's start, the chapel is near and on her right, and the school on her left.
     eventually("the chapel is on the right", lambda: browser.hears_tone(CHAPEL, RIGHT))
     eventually("the school is on the left", lambda: browser.hears_tone(SCHOOL, LEFT))
-    browser.drag(20, 740, y=70)
-    eventually("turning round puts the chapel on the left", lambda: browser.hears_tone(CHAPEL, LEFT))
+
+    # The school has just begun, so this pause falls in its peal.
     browser.click("Pause")
     eventually("a pause is silent", silence)
     browser.click("Walk on")
     eventually("the sound comes back", sound)
+    eventually("the school's peal ends", browser.peals)
+    if set(browser.peals()) != {5}:
+        sys.exit(f"failed: the school struck {browser.peals()}, and not five")
+
+    browser.drag(20, 740, y=70)
+    eventually("turning round puts the chapel on the left", lambda: browser.hears_tone(CHAPEL, LEFT))
 
 
 class QuietHandler(http.server.SimpleHTTPRequestHandler):
+    def do_GET(self):
+        if self.path != "/meter.js":
+            return super().do_GET()
+        self.send_response(200)
+        self.send_header("Content-Type", "text/javascript")
+        self.end_headers()
+        self.wfile.write(METER)
+
     def log_message(self, *_):
         pass
 
