@@ -73,6 +73,13 @@ fn harness_sleighs(edit rng: Rng, roads: [Road]) -> List<Sleigh> {
 
 // Everything in the valley that makes a sound, apart from her own feet.
 pub fn Valley.sources(self) -> List<Source> {
+  // Whatever is heard to move is on one of the village's roads.
+  claim every source in result {
+    if source.motion is :driven(sleigh) {
+      any road in @village.roads { identical(sleigh.road, road) }
+    }
+  }
+
   Place.all.map(place => Source { voice: place.voice, motion: :fixed(@village.site(place)) })
     + @sleighs.map(sleigh => Source { voice: :sleigh, motion: :driven(sleigh) })
 }
