@@ -141,6 +141,23 @@ test "a step sounds once, and like its ground" {
   }
 }
 
+test "her steps come from under her, wherever she is, left foot and right in turn" {
+  mixer = mixer_at_each_rate()
+  stance = Listener { position: at(-150.0, 90.0), heading: 2.0 }
+  for number in 1..=4 {
+    footfall = Footfall { number, time: 0.1, stance, ground: :road }
+    heard = listen(mixer, Scene {}, 0.6, time => Cue {
+      time,
+      listener: stance,
+      footfall: if time < 0.1 { none } else { footfall },
+    })
+
+    (left, right) = (heard.left.rms(), heard.right.rms())
+    (near, far) = if number % 2 == 1 { (left, right) } else { (right, left) }
+    expect far > 0.003 and 1.1 * far < near < 1.4 * far
+  }
+}
+
 test "a stale cue adds no stroke, and stalled sound catches up with the page" {
   mixer = mixer_at_each_rate()
   church = alone(:church_bell, at(0.0, 331.0))
