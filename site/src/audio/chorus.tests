@@ -69,7 +69,7 @@ pub fn expect_true_strokes(mixers: Mixers, number: Number) {
   }
 }
 
-// slow/every_valley.tests tries them all.
+// slow/every_valley.sh tries them all.
 test "from a start, each bell in earshot is heard to strike its count, on time" {
   set_time_limit(120s)
 

@@ -82,7 +82,7 @@ pub fn expect_a_clear_start(mixer: Mixer, number: Number) {
   expect (number, min(clear, 2)) == (number, 2)
 }
 
-// slow/every_valley.tests tries all the others.
+// slow/every_valley.sh tries all the others.
 test "two landmarks stand out at the starts where that's hardest" {
   set_time_limit(120s)
 
