@@ -3,6 +3,7 @@
 
 Page tests never run the audio thread, so this is what shows that the game is wired to the mixer.
 """
+import contextlib
 import functools
 import http.server
 import json
@@ -24,17 +25,26 @@ TAP = """
 const connect = AudioNode.prototype.connect;
 const ears = [];
 let splitter;
+const connected = Promise.withResolvers();
+
+// The meter is loaded along with the page's own sound, so that it's in time for the first sample.
+const addModule = Worklet.prototype.addModule;
+Worklet.prototype.addModule = async function (...given) {
+  await addModule.call(this, "/meter.js");
+  return addModule.apply(this, given);
+};
 AudioNode.prototype.connect = function (target) {
   splitter = connect.call(this, new ChannelSplitterNode(this.context));
   for (const side of [0, 1]) {
     const ear = new AnalyserNode(this.context, { fftSize: 8192, smoothingTimeConstant: 0 });
     ears[side] = connect.call(splitter, ear, side);
   }
+  connected.resolve();
   return connect.call(this, target);
 };
 window.levels = [];
 window.meterLeftEar = async hertz => {
-  await splitter.context.audioWorklet.addModule("/meter.js");
+  await connected.promise;
   const options = { numberOfOutputs: 0, processorOptions: { hertz } };
   const meter = new AudioWorkletNode(splitter.context, "meter", options);
   meter.port.onmessage = event => levels.push(event.data);
@@ -111,11 +121,14 @@ class Browser:
                           returnByValue=True, awaitPromise=True)
         return reply["result"].get("value")
 
-    def click(self, label):
+    def button(self, label):
         buttons = "[...document.querySelectorAll('button')]"
         button = f"{buttons}.find(each => each.innerText.includes({label!r}))"
         eventually(f"there's a button for {label}", lambda: self.run(f"!!{button}"))
-        self.run(f"{button}.click()")
+        return button
+
+    def click(self, label):
+        self.run(f"{self.button(label)}.click()")
 
     def drag(self, start, end, y):
         for kind, x in [("mouseMoved", start), ("mousePressed", start),
@@ -142,6 +155,16 @@ class Browser:
                 counts.append(strokes)
                 strokes = 0
         return counts
+
+    def strokes(self):
+        """How many strokes the meter got, from a bell that's by itself."""
+        levels = self.run("levels")
+        loudest, strokes, has_faded = max(levels, default=0), 0, True
+        for level in levels:
+            if has_faded and level > 0.5 * loudest:
+                strokes, has_faded = strokes + 1, False
+            has_faded = has_faded or level < 0.3 * loudest
+        return strokes
 
     def close(self):
         self.process.stdin.close()
@@ -184,8 +207,21 @@ def play(browser):
     eventually("turning round puts the chapel on the left", lambda: browser.hears_tone(CHAPEL, LEFT))
 
 
+def learn_the_school(browser):
+    is_playing = lambda: browser.run("!!document.querySelector('[aria-pressed=true]')")
+    browser.button("School")
+    browser.run(f"void meterLeftEar({SCHOOL})")
+    browser.click("School")
+    eventually("the school's lesson begins", is_playing)
+    eventually("the school's lesson ends", lambda: not is_playing())
+    if browser.strokes() != 5:
+        sys.exit(f"failed: the lesson struck {browser.strokes()}, and not five")
+
+
 class QuietHandler(http.server.SimpleHTTPRequestHandler):
     def do_GET(self):
+        if self.path.startswith("/assets/audio"):
+            time.sleep(self.server.audio_delay)
         if self.path != "/meter.js":
             return super().do_GET()
         self.send_response(200)
@@ -197,22 +233,32 @@ class QuietHandler(http.server.SimpleHTTPRequestHandler):
         pass
 
 
+@contextlib.contextmanager
+def first_visit(program, audio_delay=0):
+    """A new browser at the first valley. The audio thread's script takes so many seconds to come."""
+    handler = functools.partial(QuietHandler, directory=os.environ["SITE"])
+    server = http.server.ThreadingHTTPServer(("127.0.0.1", 0), handler)
+    server.audio_delay = audio_delay
+    threading.Thread(target=server.serve_forever, daemon=True).start()
+    with tempfile.TemporaryDirectory(ignore_cleanup_errors=True) as profile:
+        browser = Browser(program, profile)
+        try:
+            browser.call("Page.navigate", url=f"http://127.0.0.1:{server.server_port}/?valley=1")
+            yield browser
+        finally:
+            browser.close()
+
+
 def main():
     program = os.environ.get("CHROME_PATH") or shutil.which("chromium")
     if not program:
         with open(os.environ["SKIP_FILE"], "w") as reason:
             reason.write("Chromium isn't installed")
         return
-    handler = functools.partial(QuietHandler, directory=os.environ["SITE"])
-    server = http.server.ThreadingHTTPServer(("127.0.0.1", 0), handler)
-    threading.Thread(target=server.serve_forever, daemon=True).start()
-    with tempfile.TemporaryDirectory(ignore_cleanup_errors=True) as profile:
-        browser = Browser(program, profile)
-        try:
-            browser.call("Page.navigate", url=f"http://127.0.0.1:{server.server_port}/?valley=1")
-            play(browser)
-        finally:
-            browser.close()
+    with first_visit(program) as browser:
+        play(browser)
+    with first_visit(program, audio_delay=2) as browser:
+        learn_the_school(browser)
 
 
 if __name__ == "__main__":
