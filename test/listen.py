@@ -3,6 +3,7 @@
 
 Page tests never run the audio thread, so this is what shows that the game is wired to the mixer.
 """
+import concurrent.futures
 import contextlib
 import functools
 import http.server
@@ -18,7 +19,7 @@ import time
 LEFT, RIGHT = 0, 1
 
 # The strongest partial of each bell, in hertz.
-CHAPEL, SCHOOL = 880, 1568
+CHURCH, CHAPEL, SCHOOL = 392, 880, 1568
 
 # This runs before the page, and taps whatever it connects to the speakers.
 TAP = """
@@ -49,6 +50,14 @@ window.meterLeftEar = async hertz => {
   const meter = new AudioWorkletNode(splitter.context, "meter", options);
   meter.port.onmessage = event => levels.push(event.data);
   connect.call(splitter, meter, 0);
+};
+window.stallSound = async (after, seconds) => {
+  const sleep = seconds => new Promise(wake => setTimeout(wake, 1000 * seconds));
+  await connected.promise;
+  await sleep(after);
+  await splitter.context.suspend();
+  await sleep(seconds);
+  await splitter.context.resume();
 };
 window.loudness = side => {
   const wave = new Float32Array(8192);
@@ -207,15 +216,33 @@ def play(browser):
     eventually("turning round puts the chapel on the left", lambda: browser.hears_tone(CHAPEL, LEFT))
 
 
-def learn_the_school(browser):
-    is_playing = lambda: browser.run("!!document.querySelector('[aria-pressed=true]')")
-    browser.button("School")
-    browser.run(f"void meterLeftEar({SCHOOL})")
-    browser.click("School")
-    eventually("the school's lesson begins", is_playing)
-    eventually("the school's lesson ends", lambda: not is_playing())
-    if browser.strokes() != 5:
-        sys.exit(f"failed: the lesson struck {browser.strokes()}, and not five")
+def learn(program, bell, hertz, count, download=0, stall=None):
+    """Presses a bell's lesson first, and says what's wrong if it doesn't strike its count."""
+    with first_visit(program, audio_delay=download) as browser:
+        is_playing = lambda: browser.run("!!document.querySelector('[aria-pressed=true]')")
+        browser.button(bell)
+        browser.run(f"void meterLeftEar({hertz})")
+        if stall:
+            browser.run(f"void stallSound{stall}")
+        browser.click(bell)
+        eventually(f"{bell}'s lesson begins", is_playing)
+        eventually(f"{bell}'s lesson ends", lambda: not is_playing(), seconds=60)
+        if browser.strokes() != count:
+            return f"{bell} struck {browser.strokes()} for {count}, with {download=} and {stall=}"
+
+
+def learn_each_bell(program):
+    """A lesson is a whole peal, whenever the sound is held up. The times are in seconds."""
+    with concurrent.futures.ThreadPoolExecutor(2) as pool:
+        lessons = [
+            pool.submit(learn, program, "Church", CHURCH, 3, download=3, stall=(1.5, 2)),
+            pool.submit(learn, program, "Chapel", CHAPEL, 2, stall=(0, 4)),
+            pool.submit(learn, program, "School", SCHOOL, 5, download=2),
+            pool.submit(learn, program, "School", SCHOOL, 5, stall=(1.5, 3)),
+        ]
+    faults = [lesson.result() for lesson in lessons]
+    if any(faults):
+        sys.exit("failed: " + "; ".join(filter(None, faults)))
 
 
 class QuietHandler(http.server.SimpleHTTPRequestHandler):
@@ -257,8 +284,7 @@ def main():
         return
     with first_visit(program) as browser:
         play(browser)
-    with first_visit(program, audio_delay=2) as browser:
-        learn_the_school(browser)
+    learn_each_bell(program)
 
 
 if __name__ == "__main__":
