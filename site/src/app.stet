@@ -1,13 +1,13 @@
 // Bells in the Whiteout: cross a snowbound valley by ear.
 import ./controls
 import ./game
-import ./headphones { Untapped, Wiretap }
+import ./headphones { Device, RealDevice, Untapped, Wiretap }
 import ./views/ending { Ending }
 import ./views/landscape { Landscape }
 import ./views/title { Title }
 import ./views/walk { Walk }
 
-with Wiretap = Untapped {}
+with Device = RealDevice {}, Wiretap = Untapped {}
 
 fn press_key(event: KeyEvent) {
   if game.phase != :walking or event.ctrl or event.meta or event.alt { return }

@@ -1,6 +1,7 @@
 import test_tabs { becomes_true, css, open_tab, wait }
+import ./prompt_device { PromptDevice }
 
-with test_tabs
+with test_tabs, Device = PromptDevice {}
 
 test "the page opens on a valley under a blue sky" {
   tab = open_tab("/")

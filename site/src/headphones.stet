@@ -26,6 +26,9 @@ live program: Program = match game.phase {
   :title => :silence
 }
 
+// The program that the mixer was last told to play.
+var playing = Program.silence
+
 // A browser allows sound only after a click or a key press, so call this from one.
 pub action put_on() {
   restart if running
@@ -45,8 +48,29 @@ pub action toggle_lesson(voice: Voice) {
 
   put_on()
   @learning = if @learning == voice { none } else { voice }
-  await sleep(Lesson(voice).length)
+  if @learning is none { return }
+  await until @playing == :lesson(voice) or @has_failed
+  await let_play(Lesson(voice).length)
   @learning = none
+}
+
+// Waits for this long, and then for the sound to catch up if it has stalled.
+fn let_play(length: Duration) {
+  ends_at = (@audio?.current_time else 0.0) + F64(length.ms()) / 1000.0
+  await sleep(length)
+  context = @audio else return
+  while not @has_failed and Device.is_short_of(context, ends_at) { await sleep(100ms) }
+}
+
+// A page test's time is simulated and the real device's isn't, so the test brings its own.
+pub port Device {
+  is_short_of(context: AudioContext, time: F64) -> Bool
+}
+
+pub data RealDevice {}
+
+pub RealDevice is Device {
+  fn is_short_of(self, context: AudioContext, time: F64) -> Bool { context.current_time < time }
 }
 
 fn scene_of(program: Program) -> Scene {
@@ -98,18 +122,16 @@ task play {
 
   node.connect(context.destination)
 
-  var playing = Program.silence
   loop {
-    cue = current_cue()
-    if playing != @program {
-      playing = @program
-      scene = scene_of(playing)
-      await tell(edit kept, :play(scene, cue))
-    } else if playing is :walk(_) {
+    (next, cue) = (@program, current_cue())
+    if next != @playing {
+      await tell(edit kept, :play(scene_of(next), cue))
+      @playing = next
+    } else if next is :walk(_) {
       await tell(edit kept, :follow(cue))
     }
 
     // This doesn't wait for a frame, as a hidden tab gets none and would never fall silent.
-    await until @program != playing or (playing is :walk(_) and current_cue() != cue)
+    await until @program != next or (next is :walk(_) and current_cue() != cue)
   }
 }

@@ -1,5 +1,6 @@
 // These tests play the page, and read what it tells the mixer.
 import test_tabs { BrowserTab, css, open_tab, wait }
+import ./prompt_device { PromptDevice }
 import ./world/hearing { Source }
 import ./world/valley { Valley }
 import ./world/vector { toward }
@@ -10,7 +11,7 @@ Notes is Wiretap {
   fn overhear(edit self, order: Order) { @orders.push(order) }
 }
 
-with test_tabs, Wiretap = Notes {}
+with test_tabs, Device = PromptDevice {}, Wiretap = Notes {}
 
 fn set_out_in(number: Int) -> BrowserTab {
   tab = open_tab("/?valley={number}")
