@@ -146,6 +146,18 @@ test "after a walk the storm dies in 6 seconds, and the village fades between 20
   }
 }
 
+test "hiding the tab just after a walk silences the village" {
+  set_time_limit(120s)
+
+  tab = set_out_in(1)
+  tab.click("Pause")
+  tab.click("Give up and see where I am")
+  wait(1s)
+  tab.hide()
+  wait(60s)
+  expect last_cue().is_paused or last_cue().volume <= 0.0
+}
+
 test "a lesson plays its own voice alone in calm air, from its first stroke, and then silence" {
   set_time_limit(120s)
 
