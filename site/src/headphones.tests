@@ -158,6 +158,49 @@ test "hiding the tab just after a walk silences the village" {
   expect last_cue().is_paused or last_cue().volume <= 0.0
 }
 
+type Stage = title | lesson | walking | paused | clearing | fading
+
+fn reach(stage: Stage) -> BrowserTab {
+  tab = open_tab("/?valley=1")
+  tab.set_frame_rate(1)
+  tab.click("Hear the church")
+  wait(1s)
+  if stage == :title { tab.click("Hear the church") }
+  if stage is :title | :lesson { return tab }
+  tab.click("Set out")
+  if stage == :walking { return tab }
+  tab.click("Pause")
+  if stage == :paused { return tab }
+  tab.click("Give up and see where I am")
+  if stage == :fading { wait(25s) }
+  tab
+}
+
+fn is_silent() -> Bool { last_start().0.sources.is_empty() or last_cue().is_paused }
+
+test "on any screen, a hidden tab falls silent, and its time stands still until it's back" {
+  set_time_limit(120s)
+
+  stage = each(Stage.all)
+  tab = reach(stage)
+  wait(2s)
+  expect is_silent() == (stage is :title | :paused)
+  left_at = last_cue().time
+
+  // A lesson is let finish, and the longest is under ten seconds.
+  tab.hide()
+  wait(if stage == :lesson { 10s } else { 100ms })
+  expect is_silent()
+  wait(5m)
+  expect is_silent()
+
+  // A walk waits for her to go on, and what follows one goes on by itself.
+  tab.show()
+  wait(3s)
+  expect is_silent() == (stage is not :clearing | :fading)
+  expect left_at <= last_cue().time <= left_at + 3.0
+}
+
 test "a lesson plays its own voice alone in calm air, from its first stroke, and then silence" {
   set_time_limit(120s)
 
