@@ -24,6 +24,11 @@ pub var walks_begun = 0
 // The seconds spent on the title, or since the walk ended.
 pub var lingered = 0.0
 
+var is_in_view = Window.is_visible()
+
+// The valley's clock stands still during a pause, and in a hidden tab, which gets no frames.
+pub live is_stopped = @phase == :paused or not @is_in_view
+
 // The valley's clock, which the picture and the sound both go by.
 pub live time = @journey.time + @lingered
 
@@ -80,6 +85,8 @@ fn pass(seconds: F64) {
 }
 
 task keep_time {
+  run while @is_in_view
+
   var last_frame = await Window.next_frame()
   loop {
     now = await Window.next_frame()
@@ -91,6 +98,7 @@ task keep_time {
 task pause_when_hidden {
   loop {
     await Window.wait_for(["visibilitychange"])
-    if not Window.is_visible() { pause() }
+    @is_in_view = Window.is_visible()
+    if not @is_in_view { pause() }
   }
 }

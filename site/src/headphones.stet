@@ -90,7 +90,7 @@ fn current_cue() -> Cue {
     footfall: game.journey.footfalls.last(),
     storm: 1.0 - game.clearness,
     volume: min(2.0 - game.lingered / encore_seconds, 1.0),
-    is_paused: game.phase == :paused,
+    is_paused: game.is_stopped,
   }
 }
 
