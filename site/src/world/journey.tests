@@ -71,6 +71,43 @@ test "standing in the road, she steps aside for a sleigh" (number: Number) {
   expect 1.5 < nearest < 5.0
 }
 
+// How far she is from the line between a sleigh's tail and its horse's nose, as they're painted.
+fn clearance(valley: Valley, journey: Journey) -> F64 {
+  gaps = valley.sleighs.map(sleigh => {
+    ahead = toward(sleigh.heading(journey.time))
+    offset = journey.traveler.position - sleigh.position(journey.time)
+    offset.distance_to(ahead * offset.dot(ahead).clamp(-2.6, 3.3))
+  })
+
+  gaps.min() else panic("there are no sleighs")
+}
+
+// The nearest that she comes to any sleigh as she goes on for a while.
+fn closest_call(
+  valley: Valley,
+  edit journey: Journey,
+  intent: Intent,
+  seconds: F64,
+  frame: F64,
+) -> F64 {
+  var nearest = F64.infinity()
+  for _ in 0..(seconds / frame).round().to_int_clamped(0) {
+    journey.advance(valley, intent, frame)
+    nearest = min(nearest, clearance(valley, journey))
+  }
+
+  nearest
+}
+
+test "crossing a road just as a sleigh comes, she isn't run over" {
+  valley = Valley(1)
+  sleigh = valley.sleighs[0]
+  across = sleigh.heading(3.0) + pi / 2.0
+  var journey =
+    Journey(Listener { position: sleigh.position(3.0) - toward(across) * 6.0, heading: across })
+  expect 1.0 < closest_call(valley, edit journey, forward, 6.0, 0.02) < 10.0
+}
+
 type Push = Int where -1 <= it <= 1
 
 test "any walk leaves an unbroken track, with each step on its true ground" (
