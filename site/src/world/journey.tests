@@ -109,6 +109,40 @@ test "crossing a road just as a sleigh comes, she isn't run over" {
 }
 
 type Push = Int where -1 <= it <= 1
+type Degrees = Int where 0 <= it < 360
+type FrameMs = Int where 16 <= it <= 100
+
+// She sets off from all round the spot that each sleigh will pass in four seconds.
+fn closest_call_in(valley: Valley, intent: Intent, first_bearing: F64, frame: F64) -> F64 {
+  var nearest = F64.infinity()
+  for sleigh in valley.sleighs {
+    for step in 0..24 {
+      heading = first_bearing + F64(step) * 0.37 * pi
+      position = sleigh.position(4.0) - toward(heading) * (0.5 * F64(step) * intent.walk)
+      var journey = Journey(Listener { position, heading })
+
+      // No walk begins in front of a horse.
+      if clearance(valley, journey) < 10.0 { continue }
+      nearest = min(nearest, closest_call(valley, edit journey, intent, 5.0, frame))
+    }
+  }
+
+  nearest
+}
+
+test "however she walks into a sleigh's way, it passes a meter clear of her" (
+  number: Number,
+  walk: Push,
+  turn: Push,
+  bearing: Degrees,
+  frame_ms: FrameMs,
+) {
+  set_time_limit(120s)
+
+  intent = Intent { walk: F64(walk), turn: 0.2 * F64(turn) }
+  frame = F64(frame_ms) / 1000.0
+  expect 1.0 < closest_call_in(Valley(number), intent, F64(bearing).to_radians(), frame) < 10.0
+}
 
 test "any walk leaves an unbroken track, with each step on its true ground" (
   number: Number,
