@@ -77,8 +77,8 @@ fn Journey.tick(edit self, valley: Valley, intent: Intent, seconds: F64) {
   from = @traveler.position
   ground = valley.village.ground_at(from)
   stride = toward(@traveler.heading) * (max(intent.walk, -backing_share) * speed_on(ground))
-  velocity = stride + obstacles.dodge(valley.sleighs, from, @time)
-  @traveler.position = obstacles.nearest_footing(valley.village, from + velocity * seconds)
+  to = obstacles.give_way(valley.sleighs, from, from + stride * seconds, @time, seconds)
+  @traveler.position = obstacles.nearest_footing(valley.village, to)
 
   meters = from.distance_to(@traveler.position)
   if ground == :snow {

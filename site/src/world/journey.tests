@@ -106,6 +106,9 @@ test "crossing a road just as a sleigh comes, she isn't run over" {
   var journey =
     Journey(Listener { position: sleigh.position(3.0) - toward(across) * 6.0, heading: across })
   expect 1.0 < closest_call(valley, edit journey, forward, 6.0, 0.02) < 10.0
+
+  // Once it has passed, she goes on across.
+  expect (journey.traveler.position - sleigh.position(3.0)).dot(toward(across)) > 3.5
 }
 
 type Push = Int where -1 <= it <= 1
@@ -142,6 +145,12 @@ test "however she walks into a sleigh's way, it passes a meter clear of her" (
   intent = Intent { walk: F64(walk), turn: 0.2 * F64(turn) }
   frame = F64(frame_ms) / 1000.0
   expect 1.0 < closest_call_in(Valley(number), intent, F64(bearing).to_radians(), frame) < 10.0
+}
+
+test "she's clear of a sleigh on a sharp bend, and of two that meet at a junction" {
+  for number in [456, 696] {
+    expect 1.0 < closest_call_in(Valley(number), forward, F64(number), 0.05) < 10.0
+  }
 }
 
 test "any walk leaves an unbroken track, with each step on its true ground" (

@@ -5,8 +5,11 @@ import ./village { Ground, Place, Village, cottage_radius, outwardness }
 
 // She starts to get out of a sleigh's way when it's this near, and gives it this much room.
 const warning_distance = 16.0
-const berth = 2.0
+const berth = 2.5
 const dodging_speed = 4.5
+
+// She stays out of its way until it's this far past, since it turns on the spot at a road's end.
+const trailing_distance = 6.0
 
 // The point itself if she can stand there, or else the edge of whatever is in the way.
 pub fn nearest_footing(village: Village, point: Vector) -> Vector {
@@ -24,18 +27,35 @@ fn outside(site: Vector, radius: F64, point: Vector) -> Vector {
   site + toward(site.bearing_to(point)) * radius
 }
 
-// The velocity with which she steps aside, if a sleigh is bearing down on her.
-pub fn dodge(sleighs: [Sleigh], point: Vector, time: F64) -> Vector {
-  for sleigh in sleighs {
-    ahead = toward(sleigh.heading(time))
-    offset = point - sleigh.position(time)
-    across = offset.dot(ahead.turned_right())
-    if -3.0 < offset.dot(ahead) < warning_distance and across.abs() < berth {
-      return ahead.turned_right() * dodging_speed.copysign(across)
+// Where a step ends, once she has made way for any sleigh that's bearing down on her. Whichever way
+// she's walking, she keeps to her side of its road, and gets out to the berth at her dodging speed.
+pub fn give_way(sleighs: [Sleigh], from: Vector, to: Vector, time: F64, seconds: F64) -> Vector {
+  escapes = sleighs.filter_map(sleigh => escape_from(sleigh, from, time))
+  var step = to - from
+
+  // At a junction, a step away from one sleigh can be toward another, so this takes a few rounds.
+  for _ in 0..4 {
+    for escape in escapes {
+      least = min(escape.meters, dodging_speed * seconds)
+      step += escape.aside * max(least - step.dot(escape.aside), 0.0)
     }
   }
 
-  Vector {}
+  from + step
+}
+
+// Which way she has to go to give a sleigh its berth, and how far. That's negative if she's clear.
+data Escape { aside: Vector, meters: F64 }
+
+// This goes by the road and not by the sleigh's heading, which would mislead her on a bend.
+fn escape_from(sleigh: Sleigh, point: Vector, time: F64) -> Escape? {
+  offset = point - sleigh.position(time)
+  has_passed = offset.dot(toward(sleigh.heading(time))) < -trailing_distance
+  if has_passed or offset.length() > warning_distance { return none }
+  (corner, next) = sleigh.road.nearest_leg(point)
+  right = toward(corner.bearing_to(next)).turned_right()
+  across = (point - corner).dot(right)
+  Escape { aside: right * 1.0.copysign(across), meters: berth - across.abs() }
 }
 
 // What she can feel, where she stands.

@@ -88,6 +88,12 @@ pub fn Road.distance_to(self, point: Vector) -> F64 {
   nearest
 }
 
+// The two ends of the leg that's nearest to a point.
+pub fn Road.nearest_leg(self, point: Vector) -> (Vector, Vector) {
+  legs = List.filled_by(@points.size - 1, i => (@points[i], @points[i + 1]))
+  legs.min_by(((from, to)) => distance_to_leg(point, from, to)) else panic("a road has a leg")
+}
+
 fn distance_to_leg(point: Vector, from: Vector, to: Vector) -> F64 {
   leg = to - from
   share = (point - from).dot(leg) / max(leg.dot(leg), 1e-9)
