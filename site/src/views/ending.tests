@@ -1,4 +1,4 @@
-import test_tabs { BrowserTab, css, wait }
+import test_tabs { BrowserTab, css, open_tab, wait }
 import ../reading { points_of, position_of, set_out_seeing_sounds }
 import ../world/valley { Valley }
 import ../world/vector { Vector, at }
@@ -101,4 +101,17 @@ test "giving up shows how far she got, and trying again starts afresh" {
   tab.click("Give up and see where I am")
   second = Valley(2)
   expect figure(tab, 3) == second.start.position.distance_to(second.village.inn).round()
+}
+
+test "in a small window, the summary doesn't hide a start in the far south" {
+  set_time_limit(120s)
+
+  tab = open_tab("/?valley=898")
+  tab.resize(800, 600)
+  tab.set_frame_rate(1)
+  tab.click("Set out")
+  tab.click("Pause")
+  tab.click("Give up and see where I am")
+  wait(8s)
+  expect not tab.bounding_box(css(".start circle")).overlaps(tab.bounding_box(css(".summary")))
 }
