@@ -24,3 +24,12 @@ pub fn points_of(tab: BrowserTab, selector: Str) -> List<Vector> {
   points = tab.attribute(css(selector), "points") else panic("it has no points")
   points.split(' ').list().map(point => pair(point, ',') else panic("that isn't a point"))
 }
+
+// Windows from a small phone's to a desktop's, of every shape.
+pub fn window_sizes() -> List<(Int, Int)> {
+  widths = [320, 481, 568, 683, 800, 960, 961, 1400]
+  heights = [320, 480, 481, 650, 1000]
+  widths
+    .flat_map(width => heights.map(height => (width, height)))
+    .filter(((width, height)) => width >= 568 or height >= 480)
+}

@@ -1,5 +1,6 @@
 import test_tabs { BrowserTab, css, open_tab, wait }
-import ../reading { points_of, position_of, set_out_seeing_sounds }
+import ../reading { points_of, position_of, set_out_seeing_sounds, window_sizes }
+import ../world/sketch { to_map }
 import ../world/valley { Valley }
 import ../world/vector { Vector, at }
 
@@ -114,4 +115,37 @@ test "in a small window, the summary doesn't hide a start in the far south" {
   tab.click("Give up and see where I am")
   wait(8s)
   expect not tab.bounding_box(css(".start circle")).overlaps(tab.bounding_box(css(".summary")))
+}
+
+test "in any window, the whole floor of the valley shows above the summary" {
+  set_time_limit(120s)
+
+  // Pencil marks show where the floor's four ends are drawn.
+  tab = set_out_seeing_sounds()
+  tab.set_frame_rate(1)
+  tab.key_down("up")
+  for end in [at(0.0, -200.0), at(0.0, 200.0), at(-300.0, 0.0), at(300.0, 0.0)] {
+    wait(3s)
+    tab.point_at(css(".sheet"), to_map(end).x, to_map(end).y)
+    tab.pointer_down()
+    tab.pointer_up()
+  }
+
+  tab.click("Pause")
+  tab.click("Give up and see where I am")
+  wait(8s)
+  var hidden_in = List<(Int, Int)>()
+  for (width, height) in window_sizes() {
+    tab.resize(width, height)
+    wait(1s)
+    (summary, marks) = (tab.bounding_box(css(".summary")), tab.bounding_boxes(css(".miss path")))
+    expect marks.size == 4
+    is_shown = marks.all(mark => {
+      0.0 < mark.x + mark.width / 2.0 < F64(width) and 0.0 < mark.y + mark.height / 2.0 < summary.y
+    })
+
+    if not is_shown { hidden_in.push((width, height)) }
+  }
+
+  expect (hidden_in.size, hidden_in) == (0, [])
 }
