@@ -41,9 +41,10 @@ pub fn whiteout(traveler: Listener, screen: Vector) -> Shot {
 
 const overlook_distance = 900.0
 
-// The whole valley from the south, in the room that's left above the summary of her walk.
-pub fn overlook(screen: Vector) -> Camera {
-  room = screen.y * (if screen.x > screen.y { 0.85 } else { 0.64 })
+// The whole valley from the south, above the pixels that are covered by the summary of her walk.
+pub fn overlook(screen: Vector, covered: F64) -> Camera {
+  most_room = screen.y * (if screen.x > screen.y { 0.85 } else { 0.64 })
+  room = (screen.y - covered).clamp(0.0, most_room)
   focal_length = min(1.42 * screen.x, room / 0.47)
   center = at(screen.x / 2.0, 0.7 * room - 0.02 * focal_length)
   middle = Stance { ground: Vector {}, height: 0.0, heading: 0.0, tilt: 0.62, center, focal_length }
@@ -51,10 +52,10 @@ pub fn overlook(screen: Vector) -> Camera {
 }
 
 // The camera rises from her eyes to the overlook, as the progress goes from 0 to 1.
-pub fn clearing(traveler: Listener, screen: Vector, progress: F64) -> Shot {
+pub fn clearing(traveler: Listener, screen: Vector, covered: F64, progress: F64) -> Shot {
   first = whiteout(Listener { ..traveler, heading: turn_between(0.0, traveler.heading) }, screen)
   from = first.camera.stance
-  to = backed_off(overlook(screen).stance, -overlook_distance)
+  to = backed_off(overlook(screen, covered).stance, -overlook_distance)
   eased = progress * progress * (3.0 - 2.0 * progress)
 
   // It backs away slowly at first, while things are still close.

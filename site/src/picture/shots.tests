@@ -8,8 +8,8 @@ fn agree(one: Camera, other: Camera, ground: Vector) -> Bool? {
 test "the camera rises from her eyes to just where her track is drawn from" (degrees: i16) {
   traveler = Listener { position: at(120.0, -80.0), heading: F64(degrees).to_radians() }
   (screen, ahead) = (at(1280.0, 800.0), traveler.position + toward(traveler.heading) * 5.0)
-  first = clearing(traveler, screen, 0.0).camera
-  last = clearing(traveler, screen, 1.0).camera
+  first = clearing(traveler, screen, 200.0, 0.0).camera
+  last = clearing(traveler, screen, 200.0, 1.0).camera
   expect agree(first, whiteout(traveler, screen).camera, ahead) == true
-  expect agree(last, overlook(screen), ahead) == true
+  expect agree(last, overlook(screen, 200.0), ahead) == true
 }

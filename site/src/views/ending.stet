@@ -1,11 +1,22 @@
 // The end of a walk, when the snow clears.
+import page
 import ../game
 import ../world/journey { Journey }
+import ./landscape
 import ./track { Track }
 
 pub view Ending() {
   // The buttons appear under the finger that was tapping Walk, so they wait a moment.
   live is_too_soon = game.lingered < 1.5
+
+  // The summary wraps in a narrow window, so only measuring it tells how much it covers.
+  task make_room {
+    restart on landscape.screen
+
+    await next_draw()
+    summary = page.rect(".summary") else return
+    landscape.keep_above(summary.y)
+  }
 
   <section class="layer ending">
     if game.clearness == 1.0 { <Track/> }

@@ -9,7 +9,12 @@ import ../world/vector { Vector, at }
 // The window's size in pixels.
 pub var screen = window_size()
 
+// How many pixels at the foot of the window the view from above has to keep clear of.
+pub var covered = 0.0
+
 live scenery = Scenery(game.valley.village, game.number)
+
+pub fn keep_above(top: F64) { @covered = @screen.y - top }
 
 fn window_size() -> Vector {
   (width, height) = Window.size()
@@ -38,8 +43,8 @@ fn current_shot() -> Shot {
     :title => shots.opening(game.valley.village, @screen, game.time)
     :walking | :paused => shots.whiteout(game.journey.traveler, @screen)
     :ended if Window.matches_media("(prefers-reduced-motion: reduce)") =>
-      shots.clearing(game.journey.traveler, @screen, 1.0)
-    :ended => shots.clearing(game.journey.traveler, @screen, game.clearness)
+      shots.clearing(game.journey.traveler, @screen, @covered, 1.0)
+    :ended => shots.clearing(game.journey.traveler, @screen, @covered, game.clearness)
   }
 }
 

@@ -8,7 +8,7 @@ import ../world/village { Place }
 import ./drawing { polyline }
 import ./landscape
 
-live overlook = shots.overlook(landscape.screen)
+live overlook = shots.overlook(landscape.screen, landscape.covered)
 
 fn pixel(ground: Vector) -> Vector {
   spot = @overlook.project(above(ground, 0.0)) else panic("the whole valley is in view")
