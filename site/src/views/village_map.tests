@@ -61,3 +61,10 @@ test "a pencil mark can be moved until she walks on, and is judged at the end" {
   tab.click("Try again")
   expect tab.count(css(".pencil")) == 0
 }
+
+test "in half of a laptop's screen, the map is large enough to read" {
+  tab = open_tab("/?valley=1")
+  tab.resize(683, 650)
+  tab.click("Set out")
+  expect tab.bounding_box(css(".sheet")).width >= 280.0
+}
