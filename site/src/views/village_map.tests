@@ -1,5 +1,5 @@
 import test_tabs { css, open_tab, wait }
-import ../reading { points_of, position_of }
+import ../reading { points_of, position_of, set_out_seeing_sounds, window_sizes }
 import ../world/valley { Valley }
 
 with test_tabs
@@ -67,4 +67,27 @@ test "in half of a laptop's screen, the map is large enough to read" {
   tab.resize(683, 650)
   tab.click("Set out")
   expect tab.bounding_box(css(".sheet")).width >= 280.0
+}
+
+test "in any window, the map is a fair size, all in view, and clear of the buttons" {
+  set_time_limit(120s)
+
+  tab = set_out_seeing_sounds()
+  tab.set_frame_rate(1)
+  var spoiled_in = List<(Int, Int)>()
+  for (across, down) in window_sizes() {
+    tab.resize(across, down)
+    (map, pads) = (tab.bounding_box(css("figure")), tab.bounding_box(css(".pads")))
+    is_fair = map.width >= min(290.0, 0.4 * F64(across))
+    is_in_view = [map, pads].all(box => {
+      box.x >= 0.0
+        and box.x + box.width <= F64(across)
+        and box.y >= 0.0
+        and box.y + box.height <= F64(down)
+    })
+
+    if not is_fair or not is_in_view or map.overlaps(pads) { spoiled_in.push((across, down)) }
+  }
+
+  expect spoiled_in == []
 }
