@@ -31,6 +31,6 @@
   .ring { top: auto; bottom: 7rem; width: min(80vw, 100dvh - min(70vw, 37vh) - 14.5rem) }
 }
 
-@media (orientation: landscape) and (max-height: 480px) {
+@media (orientation: landscape) and ((max-height: 480px) or (max-width: 960px)) {
   .ring { top: 14%; left: 72.5% }
 }

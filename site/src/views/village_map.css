@@ -61,6 +61,6 @@ tspan { font-size: 18px; font-style: italic; font-weight: 400 }
   figure { inset: 3.8rem 0 auto; width: min(94vw, 50vh); margin-inline: auto }
 }
 
-@media (orientation: landscape) and (max-height: 480px) {
+@media (orientation: landscape) and ((max-height: 480px) or (max-width: 960px)) {
   figure { inset: auto auto 0.5rem 0.8rem; width: min(42vw, 92vh) }
 }

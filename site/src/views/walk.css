@@ -60,6 +60,6 @@ footer {
   .keys { display: none }
 }
 
-@media (orientation: landscape) and (max-height: 480px) {
+@media (orientation: landscape) and ((max-height: 480px) or (max-width: 960px)) {
   footer { left: 45vw; bottom: 0.5rem; gap: 0.3rem }
 }
