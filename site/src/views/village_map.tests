@@ -91,3 +91,10 @@ test "in any window, the map is a fair size, all in view, and clear of the butto
 
   expect spoiled_in == []
 }
+
+test "the map can be marked with the keyboard" {
+  tab = open_tab("/?valley=1")
+  tab.click("Set out")
+  tab.press("l")
+  expect tab.count(css(".pencil")) == 1
+}
