@@ -1,4 +1,4 @@
-import test_tabs { css, open_tab, wait }
+import test_tabs { BrowserTab, css, open_tab, wait }
 import ../reading { points_of, position_of, set_out_seeing_sounds, window_sizes }
 import ../world/valley { Valley }
 
@@ -97,4 +97,65 @@ test "the map can be marked with the keyboard" {
   tab.click("Set out")
   tab.press("l")
   expect tab.count(css(".pencil")) == 1
+}
+
+// Tabs to a control, and presses it.
+fn choose(tab: BrowserTab, control: Str, key: Str) {
+  for _ in 0..12 {
+    if tab.is_focused(control) { break }
+    tab.press("tab")
+  }
+
+  expect tab.is_focused(control)
+  tab.press(key)
+}
+
+// Holds a key until it has repeated so many times in all.
+fn hold(tab: BrowserTab, key: Str, times: Int) {
+  tab.key_down(key)
+  for _ in 1..times { tab.key_repeat(key) }
+  tab.key_up(key)
+}
+
+test "all that the pointer can do, from the title to the next valley, the keyboard can too" {
+  set_time_limit(120s)
+
+  tab = open_tab("/?valley=1")
+  tab.set_frame_rate(1)
+  choose(tab, "Hear the mill", "enter")
+  expect tab.texts(css("[aria-pressed=true] small")) == ["creaks"]
+  choose(tab, "Set out", "enter")
+  choose(tab, "See the sounds", "space")
+  expect tab.count(css(".ring")) == 1
+
+  // A mark starts in the middle, goes 5 meters at a press, and stops at the edges of the sheet.
+  for (key, times, mark) in [
+    ("j", 75, at(-350.0, 0.0)),
+    ("i", 55, at(-350.0, -260.0)),
+    ("k", 35, at(-350.0, -85.0)),
+    ("l", 102, at(160.0, -85.0)),
+  ] {
+    hold(tab, key, times)
+    expect position_of(tab, ".pencil") == mark
+  }
+
+  // Once she has turned and walked on, the keys make a new mark, beginning from the last.
+  for key in ["right", "up"] {
+    tab.key_down(key)
+    wait(3s)
+    tab.key_up(key)
+  }
+
+  hold(tab, "k", 55 + 17)
+  expect tab.count(css(".pencil")) == 2
+  expect position_of(tab, ".pencil:last-of-type") == at(160.0, 260.0)
+
+  choose(tab, "Pause", "enter")
+  choose(tab, "Give up and see where I am", "enter")
+  wait(8s)
+
+  // She started at (160.9, 87.3), which the map's own errors put at (164.6, -79.1).
+  expect tab.texts(css(".miss"))[0] == "7 m off"
+  choose(tab, "Next valley", "enter")
+  expect tab.is_visible("Valley 2")
 }
