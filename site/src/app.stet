@@ -5,6 +5,7 @@ import ./headphones { Device, RealDevice, Untapped, Wiretap }
 import ./views/ending { Ending }
 import ./views/landscape { Landscape }
 import ./views/title { Title }
+import ./views/village_map
 import ./views/walk { Walk }
 
 with Device = RealDevice {}, Wiretap = Untapped {}
@@ -17,6 +18,7 @@ fn press_key(event: KeyEvent) {
     game.pause()
   } else {
     controls.press_key(event)
+    village_map.press_key(event)
   }
 }
 

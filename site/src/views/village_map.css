@@ -57,6 +57,10 @@ tspan { font-size: 18px; font-style: italic; font-weight: 400 }
 .place text { font-weight: 600 }
 .place-inn { color: var(--scarf) }
 
+@media (hover: none) {
+  .by-keys { display: none }
+}
+
 @media (orientation: portrait) {
   figure { inset: 3.8rem 0 auto; width: min(94vw, 50vh); margin-inline: auto }
 }

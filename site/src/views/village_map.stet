@@ -1,14 +1,31 @@
 // The rough map that she carries. It never shows where she is.
 import math { tau }
+import widgets/shortcuts { Command }
 import ../game
 import ../world/sketch { compass_name, to_map }
-import ../world/vector { at, toward }
+import ../world/vector { Vector, at, toward }
 import ../world/village { Place, Village, half_height, half_width }
 import ../world/wind { Wind }
 import ./drawing { Emblem, polyline, signature }
 
 const width = 700.0
 const height = 520.0
+
+// The arrow keys are for walking, so these four move the pencil, by about 10 meters at a press.
+const nudges: List<Command<Vector>> = [
+  Command { id: at(0.0, -10.0), label: "Move the mark north", keys: "i" },
+  Command { id: at(-10.0, 0.0), label: "Move the mark west", keys: "j" },
+  Command { id: at(0.0, 10.0), label: "Move the mark south", keys: "k" },
+  Command { id: at(10.0, 0.0), label: "Move the mark east", keys: "l" },
+]
+
+var listener = shortcuts.Listener()
+
+pub fn press_key(event: KeyEvent) {
+  nudge = @listener.press(event, nudges) else return
+  mark = (game.pencil_marks.last()?.mark else Vector {}) + nudge
+  game.guess(at(mark.x.clamp(-width / 2.0, width / 2.0), mark.y.clamp(-height / 2.0, height / 2.0)))
+}
 
 fn pencil_in(event: PointerEvent) {
   if event.button != 0 { return }
@@ -38,7 +55,9 @@ pub view VillageMap() {
     <figcaption>
       "With the snow in your face, you're facing {compass_name(game.valley.wind.upwind())}."
       <br/>
-      "Tap the map to mark where you think you are."
+      "Tap the map"
+      <span class="by-keys">", or hold I, J, K or L,"</span>
+      " to mark where you think you are."
     </figcaption>
   </figure>
 }

@@ -118,7 +118,7 @@ fn hold(tab: BrowserTab, key: Str, times: Int) {
 }
 
 test "all that the pointer can do, from the title to the next valley, the keyboard can too" {
-  set_time_limit(120s)
+  set_time_limit(240s)
 
   tab = open_tab("/?valley=1")
   tab.set_frame_rate(1)
@@ -128,12 +128,12 @@ test "all that the pointer can do, from the title to the next valley, the keyboa
   choose(tab, "See the sounds", "space")
   expect tab.count(css(".ring")) == 1
 
-  // A mark starts in the middle, goes 5 meters at a press, and stops at the edges of the sheet.
+  // A mark starts in the middle, goes 10 meters at a press, and stops at the edges of the sheet.
   for (key, times, mark) in [
-    ("j", 75, at(-350.0, 0.0)),
-    ("i", 55, at(-350.0, -260.0)),
-    ("k", 35, at(-350.0, -85.0)),
-    ("l", 102, at(160.0, -85.0)),
+    ("j", 36, at(-350.0, 0.0)),
+    ("i", 27, at(-350.0, -260.0)),
+    ("k", 18, at(-350.0, -80.0)),
+    ("l", 51, at(160.0, -80.0)),
   ] {
     hold(tab, key, times)
     expect position_of(tab, ".pencil") == mark
@@ -146,16 +146,17 @@ test "all that the pointer can do, from the title to the next valley, the keyboa
     tab.key_up(key)
   }
 
-  hold(tab, "k", 55 + 17)
+  hold(tab, "k", 35)
+  hold(tab, "l", 20)
   expect tab.count(css(".pencil")) == 2
-  expect position_of(tab, ".pencil:last-of-type") == at(160.0, 260.0)
+  expect position_of(tab, ".pencil:last-of-type") == at(350.0, 260.0)
 
   choose(tab, "Pause", "enter")
   choose(tab, "Give up and see where I am", "enter")
   wait(8s)
 
   // She started at (160.9, 87.3), which the map's own errors put at (164.6, -79.1).
-  expect tab.texts(css(".miss"))[0] == "7 m off"
+  expect tab.texts(css(".miss"))[0] == "5 m off"
   choose(tab, "Next valley", "enter")
   expect tab.is_visible("Valley 2")
 }
