@@ -35,6 +35,15 @@ test "Escape pauses and resumes, and hiding the tab pauses" {
   expect tab.is_visible("Walk on")
 }
 
+test "Escape that's held a little too long still pauses" {
+  tab = open_tab("/")
+  tab.click("Set out")
+  tab.key_down("escape")
+  tab.key_repeat("escape")
+  tab.key_up("escape")
+  expect tab.is_visible("Walk on")
+}
+
 test "one lesson plays at a time, until it ends or is pressed again" {
   set_time_limit(120s)
 
