@@ -44,6 +44,27 @@ test "Escape that's held a little too long still pauses" {
   expect tab.is_visible("Walk on")
 }
 
+test "any key that pauses or resumes does so once, however long it's held" {
+  set_time_limit(120s)
+
+  tab = open_tab("/")
+  tab.set_frame_rate(1)
+  tab.click("Set out")
+  for key in ["enter", "escape"] {
+    for pauses in [true, false] {
+      if pauses { tab.focus("Pause") }
+      tab.key_down(key)
+      for _ in 0..4 {
+        expect (key, tab.is_visible("Walk on")) == (key, pauses)
+        tab.key_repeat(key)
+      }
+
+      tab.key_up(key)
+      expect (key, tab.is_visible("Walk on")) == (key, pauses)
+    }
+  }
+}
+
 test "one lesson plays at a time, until it ends or is pressed again" {
   set_time_limit(120s)
 
