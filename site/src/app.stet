@@ -15,7 +15,7 @@ fn press_key(event: KeyEvent) {
   if event.key == "Escape" {
     // Otherwise this same press would close the dialog that it opens.
     event.prevent_default()
-    game.pause()
+    if not event.repeat { game.pause() }
   } else {
     controls.press_key(event)
     village_map.press_key(event)

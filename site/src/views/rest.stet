@@ -9,8 +9,14 @@ fn walk_on() {
   game.resume()
 }
 
+// The Escape that opened this may still be held, and its repeats mustn't close it.
 pub view Rest() {
-  <dialog.Dialog class="rest" aria-label="Paused" on.close={walk_on()}>
+  <dialog.Dialog
+    class="rest"
+    aria-label="Paused"
+    on.close={walk_on()}
+    on.keydown.escape={if event.repeat { event.prevent_default() }}
+  >
     <h2>"You stop to think"</h2>
     <ul>
       <li>"Turn until a sound is even in both ears. It's bright ahead, and dull behind."</li>
