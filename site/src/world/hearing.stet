@@ -34,6 +34,10 @@ pub fn Listener.angle_to(self, point: Vector) -> F64 {
   turn_between(@heading, @position.bearing_to(point))
 }
 
+pub spec fn Source.stands_at(self, site: Vector, voice: Voice) -> Bool {
+  @voice == voice and @motion is :fixed(position) and identical(position, site)
+}
+
 pub fn Source.position(self, time: F64) -> Vector {
   match @motion {
     :fixed(position) => position

@@ -62,6 +62,15 @@ pub fn Journey.advance(edit self, valley: Valley, intent: Intent, seconds: F64) 
   // Once she's at the inn, her time and her track are final.
   claim if old @has_arrived { identical(self, old self) }
 
+  // Otherwise the walk ends exactly when she's at the inn.
+  claim if not old @has_arrived {
+    @has_arrived == (@traveler.position.distance_to(valley.village.inn) <= 15.0)
+  }
+
+  // No step that she has taken is ever lost from her track, or changed.
+  claim identical(@start, old @start) and @footfalls.size >= old @footfalls.size
+  claim every i, footfall in old @footfalls { identical(@footfalls[i], footfall) }
+
   if @has_arrived { return }
   ticks = (seconds / longest_tick).ceil().to_int_clamped(1)
   for _ in 0..ticks {

@@ -25,6 +25,9 @@ pub type Valley {
   claim every sleigh in @sleighs {
     any road in @village.roads { identical(sleigh.road, road) }
   }
+  // No road goes without a sleigh to reveal it.
+  claim @sleighs.size == @village.roads.size
+  claim every i, road in @village.roads { identical(@sleighs[i].road, road) }
 
 pub fn Valley.new(number: Number) -> Valley {
   var rng = random.new(number)
@@ -58,9 +61,8 @@ fn is_lost(village: Village, position: Vector) -> Bool {
 
 // Each road has one sleigh, so that every road can be heard.
 fn harness_sleighs(edit rng: Rng, roads: [Road]) -> List<Sleigh> {
-  claim every sleigh in result {
-    any road in roads { identical(sleigh.road, road) }
-  }
+  claim result.size == roads.size
+  claim every i, road in roads { identical(result[i].road, road) }
 
   var sleighs = List<Sleigh>()
   for road in roads {
@@ -78,6 +80,19 @@ pub fn Valley.sources(self) -> List<Source> {
     if source.motion is :driven(sleigh) {
       any road in @village.roads { identical(sleigh.road, road) }
     }
+  }
+
+  // Each building makes its own sound at its own site, each sleigh is heard, and that's all.
+  claim result.size == 5 + @sleighs.size
+  claim result[0].stands_at(@village.church, :church_bell)
+    and result[1].stands_at(@village.chapel, :chapel_bell)
+    and result[2].stands_at(@village.school, :school_bell)
+    and result[3].stands_at(@village.mill, :mill)
+    and result[4].stands_at(@village.inn, :fiddle)
+  claim every i, sleigh in @sleighs {
+    result[5 + i].voice == :sleigh
+      and result[5 + i].motion is :driven(heard)
+      and identical(heard, sleigh)
   }
 
   Place.all.map(place => Source { voice: place.voice, motion: :fixed(@village.site(place)) })

@@ -20,6 +20,11 @@ pub table Place | voice: Voice | radius: F64 {
 // The inn is what she's looking for, so it doesn't count as something to steer by.
 pub const landmarks: List<Place> = [:church, :chapel, :school, :mill]
 
+// So two landmarks are always two different buildings.
+claim every place: Place {
+  landmarks.count(each => each == place) == if place == :inn { 0 } else { 1 }
+}
+
 pub const cottage_radius = 6.0
 
 pub type Ground = snow | road

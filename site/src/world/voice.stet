@@ -13,3 +13,6 @@ pub table Voice | title: Str | reach: F64 | height: F64 | bell: Bell? {
   snow_step     | "Snow"     | 30.0       | -1.6        | none
   road_step     | "Road"     | 30.0       | -1.6        | none
 }
+
+// Each bell has just one voice, so no two towers strike the same count.
+claim every bell: Bell { Voice.all.count(voice => voice.bell == bell) == 1 }
