@@ -97,8 +97,8 @@ task keep_time {
 
 task pause_when_hidden {
   loop {
-    await Window.wait_for(["visibilitychange"])
     @is_in_view = Window.is_visible()
     if not @is_in_view { pause() }
+    await Window.wait_for(["visibilitychange"])
   }
 }
