@@ -2,6 +2,7 @@
 import ./controls
 import ./game
 import ./headphones { Device, RealDevice, Untapped, Wiretap }
+import ./views/bearings
 import ./views/ending { Ending }
 import ./views/landscape { Landscape }
 import ./views/title { Title }
@@ -19,6 +20,7 @@ fn press_key(event: KeyEvent) {
   } else {
     controls.press_key(event)
     village_map.press_key(event)
+    bearings.press_key(event)
   }
 }
 

@@ -1,13 +1,8 @@
 // These read her heading from where the ring shows the wind, and her walking from the chapel.
 import test_tabs { BrowserTab, css, wait }
-import ./reading { position_of, set_out_seeing_sounds }
+import ./reading { position_of, set_out_seeing_sounds, wind_angle }
 
 with test_tabs
-
-fn wind_angle(tab: BrowserTab) -> F64 {
-  transform = tab.attribute(css(".windward"), "transform") else ""
-  transform.replace("rotate(", "").replace(")", "").to_float() else panic("it isn't rotated")
-}
 
 fn is_still(tab: BrowserTab) -> Bool {
   before = position_of(tab, ".sound-chapel_bell")

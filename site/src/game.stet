@@ -1,10 +1,12 @@
 // The state of the game, and the only ways to change it.
 import router
 import ./controls
+import ./world/chart { Chart, Line }
 import ./world/guesses { Guess, add_guess }
 import ./world/journey { Journey }
 import ./world/valley { Number, Valley, last_number }
 import ./world/vector { Vector }
+import ./world/village { Place }
 
 // A longer gap between frames means that the device was asleep.
 const longest_frame = 2.0
@@ -19,6 +21,7 @@ pub live next_number: Number = @number % last_number + 1
 pub live valley = Valley(@number)
 pub var journey = Journey(@valley.start)
 pub var pencil_marks: List<Guess> = []
+pub var chart = Chart()
 pub var walks_begun = 0
 
 // The seconds spent on the title, or since the walk ended.
@@ -42,6 +45,7 @@ pub fn set_out(chosen: Number) {
   @number = chosen
   @journey = Journey(@valley.start)
   @pencil_marks = []
+  @chart = Chart()
   @walks_begun += 1
   @lingered = 0.0
   enter(:walking)
@@ -65,6 +69,11 @@ pub fn turn(angle: F64) {
 
 pub fn guess(mark: Vector) {
   add_guess(edit @pencil_marks, Guess { mark, truth: @journey.traveler.position })
+}
+
+pub fn take_bearing(landmark: Place) {
+  if @phase != :walking { return }
+  @chart.draw(Line { landmark, facing: @journey.traveler.heading, walked: @journey.meters })
 }
 
 fn enter(next: Phase) {

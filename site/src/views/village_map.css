@@ -41,6 +41,8 @@ figcaption {
 .cottage { stroke: #a3916d; stroke-width: 1.4 }
 .arrow { stroke: currentColor; stroke-width: 2 }
 .wind { stroke: #4a6fa5 }
+.bearing { stroke: #55627d; stroke-width: 2.2; transition: opacity 0.6s }
+.stale { opacity: 0.3; stroke-dasharray: 8 6 }
 .pencil { stroke: #8b96ab; stroke-width: 2 }
 .pencil:last-of-type { stroke: var(--ink); stroke-width: 3.2 }
 

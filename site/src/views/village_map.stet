@@ -2,6 +2,7 @@
 import math { tau }
 import widgets/shortcuts { Command }
 import ../game
+import ../world/chart { Line }
 import ../world/sketch { compass_name, to_map }
 import ../world/vector { Vector, at, toward }
 import ../world/village { Place, Village, half_height, half_width }
@@ -44,6 +45,7 @@ pub view VillageMap() {
       <Mountains/>
       <Plan village={game.valley.village}/>
       <Compass wind={game.valley.wind}/>
+      for line in game.chart.lines key line.landmark { <PencilLine line={line}/> }
       for i, guess in game.pencil_marks key i {
         <path
           class="pencil"
@@ -60,6 +62,16 @@ pub view VillageMap() {
       " to mark where you think you are."
     </figcaption>
   </figure>
+}
+
+view PencilLine(line: Line) {
+  live points = polyline(line.drawn(game.valley.village))
+
+  <polyline
+    class="bearing bearing-{line.landmark.name}"
+    class.stale={line.is_stale(game.journey.meters)}
+    points={@points}
+  />
 }
 
 view Mountains() {

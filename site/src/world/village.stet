@@ -60,6 +60,17 @@ pub fn Village.distance_to_road(self, point: Vector) -> F64 {
 // This is 0 in the middle of the valley, and 1 where the mountains begin.
 pub fn outwardness(point: Vector) -> F64 { (point.x / half_width).hypot(point.y / half_height) }
 
+// How far it is from a point on the floor to the mountains, going a way that's one meter long.
+pub fn distance_to_mountains(point: Vector, way: Vector) -> F64 {
+  // In these units the floor is a circle, whose radius is 1.
+  from = at(point.x / half_width, point.y / half_height)
+  step = at(way.x / half_width, way.y / half_height)
+  along = from.dot(step)
+  ((along * along + step.dot(step) * (1.0 - from.dot(from))).sqrt() - along) / step.dot(step)
+}
+
+expect distance_to_mountains(at(100.0, 0.0), at(-1.0, 0.0)).is_near(400.0, 1e-9)
+
 // Every village has a high road from pass to pass, with the church beside it. A lane loops off one
 // side, and two more leave the other, one of them for the inn.
 pub fn Village.lay_out(edit rng: Rng) -> Village {
