@@ -2,8 +2,10 @@
 import router
 import ./controls
 import ./world/chart { Chart, Line }
+import ./world/fix { describe, try_for_fix }
 import ./world/guesses { Guess, add_guess }
 import ./world/journey { Journey }
+import ./world/sketch { to_map }
 import ./world/valley { Number, Valley, last_number }
 import ./world/vector { Vector }
 import ./world/village { Place }
@@ -23,6 +25,9 @@ pub var journey = Journey(@valley.start)
 pub var pencil_marks: List<Guess> = []
 pub var chart = Chart()
 pub var walks_begun = 0
+
+// What the page has said of each bearing in this walk.
+pub var reports: List<Text> = []
 
 // The seconds spent on the title, or since the walk ended.
 pub var lingered = 0.0
@@ -46,6 +51,7 @@ pub fn set_out(chosen: Number) {
   @journey = Journey(@valley.start)
   @pencil_marks = []
   @chart = Chart()
+  @reports = []
   @walks_begun += 1
   @lingered = 0.0
   enter(:walking)
@@ -73,7 +79,11 @@ pub fn guess(mark: Vector) {
 
 pub fn take_bearing(landmark: Place) {
   if @phase != :walking { return }
-  @chart.draw(Line { landmark, facing: @journey.traveler.heading, walked: @journey.meters })
+  line = Line { landmark, facing: @journey.traveler.heading, walked: @journey.meters }
+  outcome = try_for_fix(@valley.village, @chart, line)
+  @chart.draw(line)
+  @reports.push(describe(@valley.village, line, outcome))
+  if outcome is :fix(point) { guess(to_map(point)) }
 }
 
 fn enter(next: Phase) {

@@ -1,4 +1,4 @@
-// How she takes a bearing.
+// How she takes a bearing, and what she's told of it.
 import widgets/shortcuts { Command }
 import ../game
 import ../world/village { Place }
@@ -15,4 +15,11 @@ var listener = shortcuts.Listener()
 pub fn press_key(event: KeyEvent) {
   landmark = @listener.press(event, commands) else return
   if not event.repeat { game.take_bearing(landmark) }
+}
+
+// Each report is a new element, so that a screen reader says it even if it's the same as the last.
+pub view Report() {
+  <p class="report" role="status">
+    if game.reports.last() is some(words) { <span key={game.reports.size}>{words}</span> }
+  </p>
 }

@@ -3,6 +3,7 @@ import icons { Icon }
 import ../controls { Control }
 import ../game
 import ../world/obstacles { Touch, touch_at }
+import ./bearings
 import ./rest { Rest }
 import ./sound_ring
 import ./village_map { VillageMap }
@@ -22,6 +23,7 @@ pub view Walk() {
     <VillageMap/>
     if sound_ring.is_shown { <sound_ring.Ring/> }
     <footer>
+      <bearings.Report/>
       <p class="feeling" role="status">
         if game.journey.meters == 0.0 {
           "Stand and listen. Which bell is where?"

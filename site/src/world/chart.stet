@@ -17,7 +17,7 @@ pub data Line { landmark: Place, facing: F64, walked: F64 }
 pub fn Line.is_stale(self, walked: F64) -> Bool { walked - @walked > fresh_meters }
 
 // One meter along it, from its landmark toward where she must have been.
-fn Line.way(self) -> Vector { toward(@facing) * -1.0 }
+pub fn Line.way(self) -> Vector { toward(@facing) * -1.0 }
 
 // Its points on the map, from its landmark to the mountains.
 pub fn Line.drawn(self, village: Village) -> List<Vector> {

@@ -4,14 +4,14 @@ import ./valley { Number, Valley, last_number }
 import ./vector { at, turn_between }
 import ./village { landmarks, outwardness }
 
-type Landmark = Place where it != :inn
+pub type Landmark = Place where it != :inn
 
 // Somewhere that she can stand. About one in five is at the very foot of the mountains.
-fn spot_in(village: Village, east: u16, north: u16) -> Vector {
+pub fn spot_in(village: Village, east: u16, north: u16) -> Vector {
   nearest_footing(village, at(F64(east % 601) - 300.0, F64(north % 401) - 200.0))
 }
 
-fn exact(village: Village, landmark: Place, spot: Vector) -> Line {
+pub fn exact(village: Village, landmark: Place, spot: Vector) -> Line {
   Line { landmark, facing: spot.bearing_to(village.site(landmark)), walked: 0.0 }
 }
 
