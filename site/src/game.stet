@@ -8,6 +8,7 @@ import ./world/journey { Journey }
 import ./world/sketch { to_map }
 import ./world/valley { Number, Valley, last_number }
 import ./world/vector { Vector }
+import ./world/verdicts { Bearing, add_bearing }
 import ./world/village { Place }
 
 // A longer gap between frames means that the device was asleep.
@@ -28,6 +29,9 @@ pub var walks_begun = 0
 
 // What the page has said of each bearing in this walk.
 pub var reports: List<Text> = []
+
+// These know where she really stood, so they're only for the ending.
+pub var bearings: List<Bearing> = []
 
 // The seconds spent on the title, or since the walk ended.
 pub var lingered = 0.0
@@ -52,6 +56,7 @@ pub fn set_out(chosen: Number) {
   @pencil_marks = []
   @chart = Chart()
   @reports = []
+  @bearings = []
   @walks_begun += 1
   @lingered = 0.0
   enter(:walking)
@@ -84,6 +89,7 @@ pub fn take_bearing(landmark: Place) {
   @chart.draw(line)
   @reports.push(describe(@valley.village, line, outcome))
   if outcome is :fix(point) { guess(to_map(point)) }
+  add_bearing(edit @bearings, Bearing { line, truth: @journey.traveler.position })
 }
 
 fn enter(next: Phase) {

@@ -126,6 +126,22 @@ test "a pause silences the mixer, and it goes on from the same time and place" {
   expect Wiretap.orders.count(order => order is :play(_, _)) == 1
 }
 
+test "taking bearings tells the mixer nothing, and she walks on as she was" {
+  set_time_limit(120s)
+
+  tab = set_out_in(1)
+  tab.key_down("up")
+  wait(1s)
+  (told, before) = (Wiretap.orders.size, last_cue())
+  for key in ["1", "2", "3", "4"] { tab.press(key) }
+  tab.click("Take a bearing on the church")
+  expect tab.count(css(".bearing")) == 4 and Wiretap.orders.size == told
+  wait(1s)
+  ahead = before.listener.position + toward(before.listener.heading) * 2.8
+  expect last_cue().listener.position.distance_to(ahead) < 0.01
+  expect Wiretap.orders[told..].all(order => order is :follow(cue) and not cue.is_paused)
+}
+
 test "after a walk the storm dies in 6 seconds, and the village fades between 20 and 40" {
   set_time_limit(120s)
 

@@ -1,9 +1,12 @@
 // The numbered tests are the ticket's cases. In the first valley she starts facing 251.5 degrees.
-import test_tabs { BrowserTab, css, wait }
-import ../reading { give_up, points_of, position_of, set_out_seeing_sounds, turn_to, walk }
+import test_tabs { BoundingBox, BrowserTab, css, wait }
+import ../reading {
+  give_up, points_of, position_of, set_out_seeing_sounds, turn_to, walk, wind_angle, window_sizes,
+}
 import ../world/sketch { from_map }
 import ../world/valley { Valley }
-import ../world/vector { Vector, toward }
+import ../world/vector { Vector, at, toward }
+import ../world/village { landmarks }
 
 with test_tabs
 
@@ -15,6 +18,13 @@ fn heading_of_line(tab: BrowserTab, landmark: Str) -> F64 {
 }
 
 fn words(tab: BrowserTab) -> List<Text> { tab.texts(css(".report[role=status] span")) }
+
+// Opens the ending's list, and reads it.
+fn listed(tab: BrowserTab) -> List<Text> {
+  expect tab.texts(css("li")) == []
+  tab.click(css("summary"))
+  tab.texts(css("li"))
+}
 
 fn start() -> Vector { Valley(1).start.position }
 fn marked_place(tab: BrowserTab) -> Vector { from_map(position_of(tab, ".pencil")) }
@@ -32,6 +42,8 @@ test "case 1: one bearing draws a line, and makes no mark" {
   expect heading_of_line(tab, "church").is_near(71.5, 0.1)
   expect tab.count(css(".bearing")) == 1 and tab.count(css(".pencil")) == 0
   expect words(tab) == ["Church, facing west. No fix: there's no other fresh line."]
+  give_up(tab)
+  expect listed(tab) == ["Church, 5° to the right."]
 }
 
 test "case 2: two exact bearings mark the map where she is" {
@@ -44,6 +56,14 @@ test "case 2: two exact bearings mark the map where she is" {
   expect words(tab) == ["Chapel, facing northwest. From this fix, the inn is 350 m to the west."]
   give_up(tab)
   expect tab.texts(css(".miss")) == ["0 m off"]
+  expect tab.texts(css("dl div")).last() == "Median error 0°"
+
+  // Exact bearings are drawn from where she stood to their landmarks.
+  for number, landmark in ["church", "chapel"] {
+    line = points_of(tab, if number == 0 { ".line + g polyline" } else { ".line + g + g polyline" })
+    expect line[0] == position_of(tab, ".start")
+    expect line[1].distance_to(position_of(tab, ".name-{landmark}")) < 1.0
+  }
 }
 
 test "a fix moves a mark that she has just made, and she can move the fix" {
@@ -55,7 +75,7 @@ test "a fix moves a mark that she has just made, and she can move the fix" {
   take_facing(tab, 303.3, "2")
   fix = position_of(tab, ".pencil")
   tab.press("l")
-  expect position_of(tab, ".pencil").distance_to(fix + Vector { x: 10.0 }) < 1e-9
+  expect position_of(tab, ".pencil").distance_to(fix + at(10.0, 0.0)) < 1e-9
 }
 
 test "case 3: the church and the mill are too nearly in line, and the school crosses the church" {
@@ -78,8 +98,20 @@ test "case 4: the page takes her word for the wrong landmark, and she can change
   take_facing(tab, 303.3, "3")
   expect words(tab) == ["School, facing northwest. No fix: there's no other fresh line."]
   expect heading_of_line(tab, "school").is_near(123.3, 0.2)
+  give_up(tab)
+  expect listed(tab) == ["School, 118° to the right. You were facing the chapel."]
+
+  // It's drawn the way that she faced, and not toward the school.
+  line = points_of(tab, ".sighting polyline")
+  expect line[0].bearing_to(line[1])
+    .is_near(line[0].bearing_to(position_of(tab, ".name-chapel")), 0.01)
+
+  tab.click("Try again")
+  take_facing(tab, 303.3, "3")
   take_facing(tab, 185.5, "3")
   expect tab.count(css(".bearing")) == 1 and heading_of_line(tab, "school").is_near(5.5, 0.2)
+  give_up(tab)
+  expect listed(tab) == ["School, 0° off."] and tab.count(css(".sighting")) == 1
 }
 
 test "case 5: a bearing that's taken backward crosses nothing" {
@@ -90,6 +122,9 @@ test "case 5: a bearing that's taken backward crosses nothing" {
   take_facing(tab, 303.3, "2")
   expect tab.count(css(".bearing")) == 2 and tab.count(css(".pencil")) == 0
   expect words(tab) == ["Chapel, facing northwest. No fix: there's no crossing in the valley."]
+  give_up(tab)
+  expect listed(tab) == ["Church, 180° off. It was behind you.", "Chapel, 0° off."]
+  expect tab.texts(css("dl div")).last() == "Median error 90°"
 }
 
 test "case 6: a line gives a fix after 29 meters, and is faint and gives none after 31" {
@@ -152,8 +187,12 @@ test "case 8: a held key takes one bearing, the pause and the end none, and a ne
   tab.click("Give up and see where I am")
   tab.press("3")
   wait(2s)
+  expect listed(tab) == ["Church, 5° to the right."]
   tab.click("Try again")
   expect tab.count(css(".bearing")) == 0 and words(tab) == []
+  give_up(tab)
+  expect tab.texts(css("dt")) == ["Time", "Walked", "By road", "From the inn"]
+  expect tab.count(css("details, .sighting")) == 0
 }
 
 test "a wrong fix and its words are the same wherever she really is" {
@@ -167,4 +206,108 @@ test "a wrong fix and its words are the same wherever she really is" {
   take_facing(tab, 303.3, "2")
   expect marked_place(tab).distance_to(start()) < 1.0
   expect words(tab) == ["Chapel, facing northwest. From this fix, the inn is 350 m to the west."]
+
+  // Only the ending knows better.
+  give_up(tab)
+  expect points_of(tab, ".line + g polyline")[0] == position_of(tab, ".finish")
+}
+
+test "the first prompt and the hints explain bearings" {
+  tab = set_out_seeing_sounds()
+  expect tab.has_text(css(".feeling"), "press its name, or 1 to 4, to take a bearing")
+  tab.click("Pause")
+  expect tab.has_text(css("dialog"), "To take a bearing")
+  expect tab.has_text(css("dialog"), "A line goes stale after 30 m.")
+}
+
+test "each button takes its own landmark, by mouse, finger or key" {
+  set_time_limit(120s)
+
+  tab = set_out_seeing_sounds()
+  for i, place in landmarks {
+    button = "Take a bearing on the {place.name}"
+    match i {
+      0 => tab.click(button)
+      1 => tab.tap(button)
+      2 => tab.press_in(button, "enter")
+      else => tab.press_in(button, "space")
+    }
+
+    expect tab.count(css(".bearing")) == i + 1 and tab.count(css(".bearing-{place.name}")) == 1
+    expect words(tab)[0].starts_with("{place.voice.title}, facing west.")
+  }
+}
+
+test "a button that's held while she turns takes one bearing" {
+  set_time_limit(120s)
+
+  tab = set_out_seeing_sounds()
+  tab.hover("Take a bearing on the mill")
+  tab.pointer_down()
+  tab.focus("Take a bearing on the church")
+  tab.key_down("enter")
+  tab.key_down("right")
+  wait(1s)
+  tab.key_repeat("enter")
+  tab.key_up("enter")
+  tab.pointer_up()
+  for landmark in ["mill", "church"] { expect heading_of_line(tab, landmark).is_near(71.5, 0.1) }
+}
+
+test "one finger takes a bearing while another walks, and she neither stops nor turns" {
+  set_time_limit(120s)
+
+  tab = set_out_seeing_sounds()
+  tab.resize(390, 800)
+  tab.finger_down("Walk", 20.0, 20.0)
+  before = wind_angle(tab)
+  tab.finger_down("Take a bearing on the church", 10.0, 10.0, finger: 2)
+  tab.finger_up(finger: 2)
+  expect tab.count(css(".bearing-church")) == 1 and wind_angle(tab) == before
+  wait(5s)
+  tab.finger_up()
+  give_up(tab)
+  expect tab.texts(css("dd"))[1] == "14 m"
+}
+
+fn covers_circle(box: BoundingBox, circle: BoundingBox) -> Bool {
+  middle = at(circle.x + circle.width / 2.0, circle.y + circle.height / 2.0)
+  nearest = at(middle.x.clamp(box.x, box.x + box.width), middle.y.clamp(box.y, box.y + box.height))
+  nearest.distance_to(middle) < circle.width / 2.0
+}
+
+test "in any window, the buttons and the words are in view, and cover neither the map nor the ring" {
+  set_time_limit(240s)
+
+  tab = set_out_seeing_sounds()
+  tab.set_frame_rate(1)
+  var spoiled_in = List<(Str, Int, Int)>()
+  for stage in ["first prompt", "fix", "no ring"] {
+    if stage == "fix" {
+      tab.resize(1280, 800)
+      take_facing(tab, 246.7, "1")
+      take_facing(tab, 303.3, "2")
+    }
+
+    if stage == "no ring" { tab.click("See the sounds") }
+    for (across, down) in window_sizes() {
+      tab.resize(across, down)
+      boxes = tab.bounding_boxes(css("figure, footer button, .words, header button"))
+      ring = if stage == "no ring" { none } else { tab.bounding_box(css(".horizon")) }
+      expect boxes.size == 10
+      is_clear = boxes.all(box => {
+        box.x >= 0.0
+          and box.x + box.width <= F64(across)
+          and box.y >= 0.0
+          and box.y + box.height <= F64(down)
+          and min(box.width, box.height) >= 30.0
+          and boxes.count(other => other.overlaps(box)) == 1
+          and (ring.map(it => it.width >= 60.0 and not covers_circle(box, it)) else true)
+      })
+
+      if not is_clear { spoiled_in.push((stage, across, down)) }
+    }
+  }
+
+  expect spoiled_in == []
 }

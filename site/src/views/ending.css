@@ -21,13 +21,34 @@ dl div { display: block; text-align: center }
 dt { color: var(--faint-ink); font-size: 0.82rem; font-style: italic; font-weight: 400 }
 dd { font-size: 1.25rem }
 
+/* It has a row to itself, and doesn't make the summary any wider. */
+details { flex: 100%; contain: inline-size; margin: 0; padding: 0; border: none }
+details::details-content { transition: none }
+summary { width: fit-content; margin: 0 auto; padding: 0; font-weight: 400; cursor: pointer }
+
+ol {
+  width: fit-content;
+  max-height: 22vh;
+  margin: 0.3rem auto 0;
+  padding-inline: 2.2em 0.5em;
+  overflow-y: auto;
+  font-size: 0.92rem;
+  line-height: 1.3;
+}
+
+li { margin: 0 }
+
 @media (orientation: portrait) {
   h1, dl { width: 100%; text-align: center }
 }
 
+@media (max-width: 480px) and (max-height: 700px) {
+  .summary:has(details) { gap: 0.3rem; padding: 0.5rem 0.8rem }
+}
+
 @media (max-height: 480px) {
   .summary { bottom: 0.4rem; gap: 0.2rem 1rem; padding: 0.4rem 0.8rem }
-  h1, dd { font-size: 0.95rem }
+  h1, dd, summary { font-size: 0.95rem }
   dl { column-gap: 0.7rem }
   dt { font-size: 0.7rem }
 }

@@ -2,16 +2,18 @@
 import page
 import ../game
 import ../world/journey { Journey }
+import ../world/verdicts { median_error }
 import ./landscape
 import ./track { Track }
 
 pub view Ending() {
   // The buttons appear under the finger that was tapping Walk, so they wait a moment.
   live is_too_soon = game.lingered < 1.5
+  var list_toggles = 0
 
   // The summary wraps in a narrow window, so only measuring it tells how much it covers.
   task make_room {
-    restart on landscape.screen
+    restart on landscape.screen, @list_toggles
 
     await next_draw()
     summary = page.rect(".summary") else return
@@ -32,6 +34,15 @@ pub view Ending() {
         </button>
         <button disabled={@is_too_soon} on.click={game.set_out(game.number)}>"Try again"</button>
       </div>
+      if not game.bearings.is_empty() {
+        <details on.toggle={@list_toggles += 1}>
+          <summary>"Your bearings"</summary>
+          // It scrolls if it's long, so the keyboard has to be able to reach it.
+          <ol tabindex="0" aria-label="How far from each landmark you faced">
+            for i, bearing in game.bearings key i { <li>{bearing.verdict(game.valley)}</li> }
+          </ol>
+        </details>
+      }
     </div>
   </section>
 }
@@ -50,6 +61,9 @@ view Figures(journey: Journey) {
       />
     } else {
       <Figure label="From the inn" value={meters(game.valley.village.inn.distance_to(here))}/>
+    }
+    if median_error(game.valley.village, game.bearings) is some(degrees) {
+      <Figure label="Median error" value="{degrees.to_fixed(0)}°"/>
     }
   </dl>
 }

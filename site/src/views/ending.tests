@@ -1,5 +1,5 @@
 import test_tabs { BrowserTab, css, open_tab, wait }
-import ../reading { points_of, position_of, set_out_seeing_sounds, window_sizes }
+import ../reading { give_up, points_of, position_of, set_out_seeing_sounds, window_sizes }
 import ../world/sketch { to_map }
 import ../world/valley { Valley }
 import ../world/vector { Vector, at }
@@ -148,4 +148,40 @@ test "in any window, the whole floor of the valley shows above the summary" {
   }
 
   expect (hidden_in.size, hidden_in) == (0, [])
+}
+
+test "in any window, a long list of bearings opens by key, and leaves the track and buttons in view" {
+  set_time_limit(240s)
+
+  tab = open_tab("/?valley=898")
+  tab.set_frame_rate(1)
+  tab.click("Set out")
+  tab.key_down("up")
+  for _ in 0..5 {
+    for key in ["1", "2", "3", "4"] { tab.press(key) }
+    wait(3s)
+  }
+
+  give_up(tab)
+  tab.set_frame_rate(1)
+  tab.resize(800, 600)
+  for _ in 0..3 { tab.press("tab") }
+  tab.press("enter")
+  wait(1s)
+  expect tab.count(css("li")) == 20 and tab.texts(css(".sighting")).last() == "20"
+  tab.press("tab")
+  expect tab.is_focused(css("ol"))
+
+  var spoiled_in = List<(Int, Int)>()
+  for (width, height) in [(800, 600)] + window_sizes() {
+    tab.resize(width, height)
+    wait(1s)
+    (summary, start) = (tab.bounding_box(css(".summary")), tab.bounding_box(css(".start circle")))
+    is_shown = 0.0 < start.y + start.height / 2.0 < summary.y
+      and summary.y > 0.2 * F64(height)
+      and not tab.overflows_horizontally(css(".summary"))
+    if not is_shown { spoiled_in.push((width, height)) }
+  }
+
+  expect spoiled_in == []
 }

@@ -20,7 +20,12 @@ pub view Rest() {
     <h2>"You stop to think"</h2>
     <ul>
       <li>"Turn until a sound is even in both ears. It's bright ahead, and dull behind."</li>
-      <li>"Count a bell's strokes to find it on the map. Two landmarks tell you where you are."</li>
+      <li>"Count a bell's strokes to find it on the map."</li>
+      <li>
+        "To take a bearing, face a landmark's sound and press its button, or 1 to 4. "
+        "You're somewhere on the line that the map gains."
+      </li>
+      <li>"Two lines that cross widely fix where you are. A line goes stale after 30 m."</li>
       <li>"The wind never shifts, so it's your compass."</li>
       <li>"Where a sleigh passes, there's a road, and roads are quicker."</li>
       <li>"When you hear a fiddle, follow it."</li>

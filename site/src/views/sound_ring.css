@@ -2,9 +2,10 @@
 
 .ring {
   position: absolute;
-  top: 6%;
+  top: 0;
   left: 50%;
   width: min(54vh, 60vw);
+  max-height: 100%;
   translate: -50%;
   overflow: visible;
   pointer-events: none;
@@ -27,10 +28,7 @@
   from { scale: 0.3; opacity: 0.8 }
 }
 
-@media (orientation: portrait) {
-  .ring { top: auto; bottom: 7rem; width: min(80vw, 100dvh - min(70vw, 37vh) - 14.5rem) }
-}
-
-@media (orientation: landscape) and ((max-height: 480px) or (max-width: 960px)) {
-  .ring { top: 14%; left: 72.5% }
+/* The landmarks' buttons are on either side of it. */
+@media (orientation: portrait), (max-height: 480px) {
+  .ring { width: calc(100% - 6rem); height: 100% }
 }

@@ -42,6 +42,9 @@ text {
 .miss polyline { stroke-width: 1.3; stroke-dasharray: 1 4 }
 .miss path { stroke-width: 2 }
 
+.sighting { color: #2f5fa8; fill: currentColor; font-size: 0.85em; animation: appear 0.8s backwards }
+.sighting polyline { stroke: currentColor; stroke-width: 1.5; stroke-linecap: round }
+
 @keyframes retrace {
   from { stroke-dashoffset: 1 }
 }

@@ -3,7 +3,8 @@ import ../game
 import ../picture/camera { above }
 import ../picture/shots
 import ../world/guesses { Guess }
-import ../world/vector { Vector, at }
+import ../world/vector { Vector, at, toward }
+import ../world/verdicts { Bearing }
 import ../world/village { Place }
 import ./drawing { polyline }
 import ./landscape
@@ -19,6 +20,9 @@ pub view Track() {
   track = game.journey.track().map(point => pixel(point))
   line = polyline(track)
 
+  // A first fix is usually right at the start, and has its own label above it.
+  start_label = if game.bearings.is_empty() { "-0.8em" } else { "1.4em" }
+
   <svg class="layer" role="img" aria-label="Your track across the valley">
     for place in Place.all {
       <Pin class="name name-{place.name}" spot={pixel(game.valley.village.site(place))}>
@@ -27,10 +31,24 @@ pub view Track() {
     }
     <polyline class="track halo" points={line} pathLength="1"/>
     <polyline class="track line" points={line} pathLength="1"/>
+    for i, bearing in game.bearings key i { <Sighting bearing={bearing} number={i + 1}/> }
     for i, guess in game.pencil_marks key i { <Miss guess={guess}/> }
-    <Pin class="start" spot={track[0]}><circle r="5"/><text y="-0.8em">"Start"</text></Pin>
+    <Pin class="start" spot={track[0]}><circle r="5"/><text y={start_label}>"Start"</text></Pin>
     <Pin class="finish" spot={track[track.size - 1]}><circle r="5"/></Pin>
   </svg>
+}
+
+// The way that she faced, from where she really stood. It's as long as the way to the landmark that
+// she named, so an exact one ends there. Its number is the one that it has in the list.
+view Sighting(bearing: Bearing, number: Int) {
+  length = bearing.truth.distance_to(game.valley.village.site(bearing.line.landmark))
+  (from, to) = (pixel(bearing.truth), pixel(bearing.truth + toward(bearing.line.facing) * length))
+
+  <g class="sighting">
+    <polyline points={polyline([from, to])}/>
+    <circle cx={from.x} cy={from.y} r="2.5"/>
+    <Pin spot={from.part_way(to, 0.7)}><text y="0.35em">"{number}"</text></Pin>
+  </g>
 }
 
 // Where she thought she was, tied to where she really was.

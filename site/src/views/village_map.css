@@ -64,7 +64,11 @@ tspan { font-size: 18px; font-style: italic; font-weight: 400 }
 }
 
 @media (orientation: portrait) {
-  figure { inset: 3.8rem 0 auto; width: min(94vw, 50vh); margin-inline: auto }
+  figure { position: relative; inset: auto; width: min(94vw, 50vh) }
+}
+
+@media (orientation: portrait) and (max-height: 700px) {
+  figcaption { padding: 0 0.3rem 0.3rem; font-size: 0.72rem; line-height: 1.15 }
 }
 
 @media (orientation: landscape) and ((max-height: 480px) or (max-width: 960px)) {

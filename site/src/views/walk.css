@@ -25,19 +25,41 @@ h1 {
   white-space: nowrap;
 }
 
+/* The ring has whatever height the rest leaves, so nothing here can cover anything else. */
 footer {
   position: absolute;
-  inset: auto 0 1rem;
+  inset: 6% calc(50% - 9.5rem) 1rem;
   display: grid;
-  gap: 0.7rem;
-  justify-items: center;
+  grid-template: "ring" minmax(0, 1fr) "words" "landmarks" "pads" "keys" / 100%;
   pointer-events: none;
   color: var(--faint-ink);
+  text-align: center;
 }
 
-.feeling { font-size: 1.1rem; font-style: italic }
-.keys { font-size: 0.85rem }
-.pads { display: flex; gap: 0.6rem; pointer-events: auto }
+.earshot { grid-area: ring; position: relative }
+
+/* It has room for the longest report, so that the ring doesn't jump when one comes. */
+.words {
+  grid-area: words;
+  display: grid;
+  align-content: end;
+  min-height: 3lh;
+  margin-bottom: 0.5rem;
+  line-height: 1.25;
+  text-wrap: balance;
+}
+
+.feeling { font-style: italic }
+.keys { grid-area: keys; margin-top: 0.7rem; font-size: 0.85rem }
+
+.pads {
+  grid-area: pads;
+  display: flex;
+  gap: 0.6rem;
+  justify-self: center;
+  margin-top: 0.4rem;
+  pointer-events: auto;
+}
 
 .pad {
   display: grid;
@@ -60,6 +82,24 @@ footer {
   .keys { display: none }
 }
 
+@media (max-height: 720px), (max-width: 600px) {
+  .words { margin-block: 0.2rem; font-size: 0.88rem; line-height: 1.15 }
+}
+
+@media (max-height: 600px) {
+  .pad { gap: 0; height: 2.7rem; line-height: 1.1 }
+}
+
+@media (orientation: portrait) {
+  .walk { display: flex; flex-direction: column; align-items: center; padding: 0.5rem 0.4rem }
+  header { position: relative; inset: auto; align-self: stretch; margin: 0 0 0.4rem 0.6rem }
+  footer { position: relative; inset: auto; flex: 1; min-height: 0; width: min(100%, 34rem) }
+}
+
+@media (orientation: portrait) and (max-width: 360px) {
+  header { font-size: 0.85rem }
+}
+
 @media (orientation: landscape) and ((max-height: 480px) or (max-width: 960px)) {
-  footer { left: 45vw; bottom: 0.5rem; gap: 0.3rem }
+  footer { inset: 2.7rem 0.5rem 0.5rem calc(42vw + 1.2rem); max-width: 28rem; margin-inline: auto }
 }

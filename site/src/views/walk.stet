@@ -21,16 +21,19 @@ pub view Walk() {
       <button class="ghost" on.click={game.pause()}><Icon name={icons.pause}/>"Pause"</button>
     </header>
     <VillageMap/>
-    if sound_ring.is_shown { <sound_ring.Ring/> }
     <footer>
-      <bearings.Report/>
-      <p class="feeling" role="status">
-        if game.journey.meters == 0.0 {
-          "Stand and listen. Which bell is where?"
-        } else {
-          {feeling(@touch)}
-        }
-      </p>
+      if sound_ring.is_shown { <div class="earshot"><sound_ring.Ring/></div> }
+      <div class="words">
+        <bearings.Report/>
+        <p class="feeling" role="status">
+          if game.journey.meters == 0.0 and game.reports.is_empty() {
+            "Stand and listen. Face a sound, and press its name, or 1 to 4, to take a bearing."
+          } else {
+            {feeling(@touch)}
+          }
+        </p>
+      </div>
+      <bearings.Buttons/>
       <div class="pads">
         <Pad control={:left} label="Turn left"><Icon name={icons.rotate_ccw}/></Pad>
         <Pad control={:forward} label="Walk"><Icon name={icons.footprints}/></Pad>

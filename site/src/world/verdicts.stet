@@ -1,0 +1,79 @@
+// What the ending tells her of her bearings. Unlike the chart, this knows where she really stood.
+import ./chart { Line }
+import ./hearing { is_audible }
+import ./valley { Valley }
+import ./vector { Vector, turn_between }
+import ./village { Place, Village, landmarks }
+
+// If she takes the same landmark again before walking this many meters, she has changed her mind.
+const second_thoughts = 5.0
+
+// In degrees: how far off a bearing is wrong, how near is facing, and how far off is behind her.
+const wrong_by = 20.0
+const facing_within = 10.0
+const behind_beyond = 135.0
+
+// The truth is where she stood as she took the line.
+pub data Bearing { line: Line, truth: Vector }
+
+// The list is in the order that she took them, without those that she thought better of.
+pub fn add_bearing(edit bearings: List<Bearing>, bearing: Bearing) {
+  bearings.retain(earlier => not earlier.is_retaken_by(bearing))
+  bearings.push(bearing)
+}
+
+fn Bearing.is_retaken_by(self, later: Bearing) -> Bool {
+  later.line.landmark == @line.landmark and later.line.walked - @line.walked < second_thoughts
+}
+
+// How many degrees to the right of a place she faced.
+fn Bearing.degrees_from(self, village: Village, place: Place) -> F64 {
+  turn_between(@truth.bearing_to(village.site(place)), @line.facing).to_degrees()
+}
+
+pub fn Bearing.error(self, village: Village) -> F64 { @degrees_from(village, @line.landmark) }
+
+// What explains a bad bearing.
+type Mistake = faced(Place) | behind
+
+fn Bearing.mistake(self, valley: Valley) -> Mistake? {
+  village = valley.village
+  error = @error(village).abs()
+  faced = landmarks.filter(place => {
+    @degrees_from(village, place).abs() <= facing_within
+      and is_audible(place.voice, village.site(place), @truth, valley.wind)
+  })
+
+  if error > wrong_by and faced.min_by(it => @degrees_from(village, it).abs()) is some(place) {
+    return :faced(place)
+  }
+
+  if error > behind_beyond { :behind } else { none }
+}
+
+pub fn Bearing.verdict(self, valley: Valley) -> Text {
+  error = @error(valley.village)
+  degrees = error.abs().round()
+  side = if degrees == 0.0 or degrees == 180.0 {
+    "off"
+  } else if error > 0.0 {
+    "to the right"
+  } else {
+    "to the left"
+  }
+
+  lesson = match @mistake(valley) {
+    some(:faced(place)) => " You were facing the {place.name}."
+    some(:behind) => " It was behind you."
+    none => ""
+  }
+
+  "{@line.landmark.voice.title}, {degrees.to_fixed(0)}° {side}.{lesson}"
+}
+
+// In whole degrees, to either side.
+pub fn median_error(village: Village, bearings: [Bearing]) -> F64? {
+  if bearings.is_empty() { return none }
+  errors = bearings.map(bearing => bearing.error(village).abs()).sorted()
+  ((errors[(errors.size - 1) / 2] + errors[errors.size / 2]) / 2.0).round()
+}
