@@ -2,9 +2,10 @@
 import storage
 import ../game
 import ../headphones
-import ../world/captions { Caption, captions_for }
+import ../picture/ring { Placed, arrange }
+import ../world/captions { captions_for }
 import ../world/sketch { octant }
-import ../world/vector { toward, turn_between }
+import ../world/vector { turn_between }
 import ./drawing { Emblem }
 
 const directions: List<Text> = [
@@ -30,6 +31,7 @@ pub view Switch() {
 
 pub view Ring() {
   live windward = turn_between(game.journey.traveler.heading, game.valley.wind.upwind())
+  live emblems = arrange(captions_for(game.valley, game.journey.traveler, game.time))
 
   <svg class="ring" viewBox="-210 -210 420 420" role="group" aria-label="What you hear">
     <circle class="horizon" r="170"/>
@@ -43,21 +45,21 @@ pub view Ring() {
       transform="rotate({@windward.to_degrees().to_fixed(1)})"
       d="M0-206V-178M-6-186 0-178 6-186M-11-202V-190M11-202V-190"
     />
-    for caption in captions_for(game.valley, game.journey.traveler, game.time) {
-      <Sound caption={caption}/>
+    for placed in @emblems key placed.caption.source {
+      <Sound placed={placed}/>
     }
   </svg>
 }
 
-view Sound(caption: Caption) {
-  spot = toward(caption.angle) * (15.0 + 155.0 * caption.faintness.sqrt())
+view Sound(placed: Placed) {
+  (caption, spot) = (placed.caption, placed.spot())
   count = caption.voice.bell?.strokes else 0
 
   <g
     class="sound sound-{caption.voice.name}"
     role="img"
     aria-label="{caption.voice.title}, {directions[octant(caption.angle)]}"
-    transform="translate({spot.x.to_fixed(1)} {(-spot.y).to_fixed(1)})"
+    transform="translate({spot.x.to_fixed(1)} {spot.y.to_fixed(1)}) scale({placed.size.to_fixed(2)})"
   >
     for _stroke in 0..caption.strokes { <circle class="ripple" r="46"/> }
     <g transform="translate(0 4) scale(0.85)"><Emblem voice={caption.voice}/></g>

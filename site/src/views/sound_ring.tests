@@ -1,5 +1,6 @@
-import test_tabs { css, open_tab, wait }
-import ../reading { set_out_seeing_sounds }
+import test_tabs { BrowserTab, css, open_tab, wait }
+import ../reading { position_of, set_out_seeing_sounds, turn_to, walk }
+import ../world/vector { Vector, at }
 
 with test_tabs
 
@@ -34,4 +35,43 @@ test "each sound is named with its direction, and a bell's strokes are counted" 
   expect tab.count(css(".sound-church_bell .struck")) == 3
   expect tab.count(css(".sound-chapel_bell .struck")) == 2
   expect tab.count(css(".sound-school_bell .struck")) == 5
+}
+
+fn are_emblems_apart(tab: BrowserTab) -> Bool {
+  boxes = tab.bounding_boxes(css(".sound .emblem, .sound .stroke, .head"))
+  boxes.all(box => boxes.count(other => other.overlaps(box)) == 1)
+}
+
+test "two bells on one bearing are both legible and in their direction, whichever way she faces" {
+  set_time_limit(120s)
+
+  // Up here to the north of the start, the chapel is almost in front of the church.
+  tab = set_out_seeing_sounds()
+  turn_to(tab, 5.0)
+  walk(tab, 75.0)
+  for degrees in 0..360 by 30 {
+    turn_to(tab, F64(degrees))
+    expect are_emblems_apart(tab)
+    for (voice, bearing) in [("church_bell", 226.0), ("chapel_bell", 230.5)] {
+      spot = position_of(tab, ".sound-{voice}")
+      angle = Vector {}.bearing_to(at(spot.x, -spot.y)).to_degrees()
+      expect (F64(degrees) + angle).floor_mod(360.0).is_near(bearing, 1.0)
+    }
+  }
+}
+
+test "passing sleighs never run into the other emblems" {
+  set_time_limit(120s)
+
+  tab = set_out_seeing_sounds()
+  tab.set_frame_rate(2)
+  tab.key_down("up")
+  var sleighs_seen = 0
+  for _ in 0..80 {
+    wait(500ms)
+    expect are_emblems_apart(tab)
+    sleighs_seen += tab.count(css(".sound-sleigh"))
+  }
+
+  expect sleighs_seen > 20
 }
