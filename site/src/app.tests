@@ -23,6 +23,26 @@ test "setting out turns the screen white, and she's in deep snow" {
   }
 }
 
+test "close up, a cottage's wall is pale wood with snow on it, and not one flat gray" {
+  set_time_limit(120s)
+
+  tab = open_tab("/?valley=1")
+  tab.set_frame_rate(2)
+  tab.click("Set out")
+  tab.key_down("up")
+  wait(30s)
+  expect tab.is_visible("A cottage. Nobody comes to the door.")
+  var wood = 0, snow = 0
+  for i in 0..50 {
+    pixel = tab.color_at(css("canvas"), 600.0, 10.0 * F64(i))
+    expect pixel.b > 170
+    if pixel.r > pixel.b + 15 { wood += 1 }
+    if pixel.r > 245 and pixel.b > 245 { snow += 1 }
+  }
+
+  expect wood >= 20 and snow >= 3
+}
+
 test "Escape pauses and resumes, and hiding the tab pauses" {
   tab = open_tab("/")
   tab.click("Set out")

@@ -16,8 +16,8 @@ pub fn Brush.presence(self, point: Point) -> F64 {
   nearness * min(0.4 + @shot.clearness, 1.0)
 }
 
-pub fn Brush.dip(self, paint: Color, presence: F64) {
-  @pen.fill_style = color.fog.mix(paint, presence).css()
+pub fn Brush.dip(self, paint: Color, presence: F64, opacity: F64 = 1.0) {
+  @pen.fill_style = color.fog.mix(paint, presence).css(opacity: opacity)
 }
 
 pub fn Brush.fill(self, corners: [Point]) {

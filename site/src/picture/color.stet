@@ -25,6 +25,7 @@ pub const needles = hex(0x284c52)
 pub const plaster = hex(0xf0d9b0)
 pub const stone = hex(0xb3a9a2)
 pub const timber = hex(0x8a5f45)
+pub const pine = hex(0xc4681a)
 pub const dark_wood = hex(0x46342e)
 pub const red_paint = hex(0xb8412f)
 pub const blue_paint = hex(0x5f86b5)

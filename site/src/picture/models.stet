@@ -3,6 +3,7 @@ import math { pi, tau }
 import ../world/vector { toward }
 import ../world/village { Place }
 import ./color { Color }
+import ./logs { LogWall }
 import ./solid { Frame, Solid }
 
 pub fn building(place: Place, frame: Frame) -> List<Solid> {
@@ -27,17 +28,31 @@ pub fn building(place: Place, frame: Frame) -> List<Solid> {
 }
 
 pub fn cottage(frame: Frame) -> Solid {
-  house(frame, 6.0, 8.5, 3.2, color.timber).under(chimney(frame, 6.2))
+  house(frame, 6.0, 8.5, 3.2, color.timber, has_logs: true).under(chimney(frame, 6.2))
 }
 
 // The ridge runs across the frame, so the frame points out of a long wall.
-fn house(frame: Frame, span: F64, length: F64, eaves: F64, paint: Color) -> Solid {
+fn house(
+  frame: Frame,
+  span: F64,
+  length: F64,
+  eaves: F64,
+  paint: Color,
+  has_logs: Bool = false,
+) -> Solid {
   (half, ridge) = (span / 2.0, eaves + span / 2.0)
   gable = [(-half, 0.0), (half, 0.0), (half, eaves), (0.0, ridge), (-half, eaves)]
   var walls = frame.prism(gable, length, paint)
   for quarter in 0..4 {
-    (depth, width) = if quarter % 2 == 0 { (span, length) } else { (length, span) }
-    add_windows(edit walls, turned(frame, quarter).moved(depth / 2.0, 0.0), width, eaves)
+    (depth, width, top) = if quarter % 2 == 0 {
+      (span, length, eaves)
+    } else {
+      (length, span, ridge)
+    }
+
+    wall = turned(frame, quarter).moved(depth / 2.0, 0.0)
+    if has_logs { walls.add_logs(LogWall { frame: wall, width, eaves, top }) }
+    add_windows(edit walls, wall, width, eaves)
   }
 
   (edge, drip) = (half + 0.7, eaves - 0.8)

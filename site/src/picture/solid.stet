@@ -4,9 +4,11 @@ import ../world/vector { Vector, toward }
 import ./brush { Brush }
 import ./camera { Point, above }
 import ./color { Color }
+import ./logs { LogWall }
 
-// A face's corners run counterclockwise, as seen from outside.
-data Face { corners: List<Point>, normal: Point, color: Color }
+// A face's corners run counterclockwise, as seen from outside. If it has logs, only they're
+// painted.
+data Face { corners: List<Point>, normal: Point, color: Color, logs: LogWall? = none }
 
 pub type Solid { pub readonly middle: Point, faces: List<Face> }
 
@@ -75,6 +77,12 @@ pub fn Solid.add_panel(edit self, wall: Frame, width: F64, bottom: F64, top: F64
   @faces.push(Face { ..panel, color: paint })
 }
 
+// Lays logs over one of its walls, under any panels that are added later.
+pub fn Solid.add_logs(edit self, wall: LogWall) {
+  @add_panel(wall.frame, wall.width, 0.0, wall.eaves, color.pine)
+  @faces[@faces.size - 1].logs = wall
+}
+
 // This solid with another resting on it, such as a roof. The other's underside is never seen.
 pub fn Solid.under(self, top: Solid) -> Solid {
   Solid { middle: @middle, faces: @faces + top.faces.filter(each => each.normal.z > -0.1) }
@@ -85,7 +93,10 @@ pub fn Solid.paint(self, brush: Brush) {
   if presence == 0.0 { return }
   for each in @faces {
     if each.normal.dot(brush.shot.camera.eye - each.corners[0]) > 0.0 {
-      brush.tile(each.corners, each.color, presence)
+      match each.logs {
+        some(wall) => wall.paint(brush, presence)
+        none => brush.tile(each.corners, each.color, presence)
+      }
     }
   }
 }
