@@ -68,6 +68,14 @@ pub fn arrange(captions: [Caption]) -> List<Placed> {
 
 // Slides each one along its own direction, a step at a time, until it's clear of those before it.
 fn slid_apart(emblems: [Placed], step: F64) -> List<Placed> {
+  claim result.size == emblems.size
+  claim every i, each in result { identical(each.caption, emblems[i].caption) }
+  claim every later in 0..result.size {
+    every earlier in 0..later {
+      not result[earlier].extent().overlaps(result[later].extent())
+    }
+  }
+
   var placed = List<Placed>()
   for emblem in emblems {
     var moved = emblem

@@ -22,24 +22,92 @@ fn angle_between(one: Line, other: Line) -> Int {
   (min(turn, pi - turn).to_degrees() * F64(degree)).round().to_int() else panic("it isn't an angle")
 }
 
+// A line on the ground, from its landmark. Its way is one meter long.
+data Ray { from: Vector, way: Vector }
+
+fn Ray.point(self, meters: F64) -> Vector { @from + @way * meters }
+fn Ray.sine(self, other: Ray) -> F64 { @way.dot(other.way.turned_right()) }
+
+// How far along this ray the other meets it, which is negative if that's behind its start.
+fn Ray.meters_to(self, other: Ray) -> F64 {
+  (other.from - @from).dot(other.way.turned_right()) / @sine(other)
+}
+
+// If two rays at a wide angle come within a centimeter of each other where she stands, that's where
+// they're found to meet, give or take half a meter. The sine of 20 degrees is 0.34.
+pub proof fn exact_rays_meet_at_her(one: Ray, other: Ray, meters: F64, other_meters: F64) {
+  require one.from.is_within(1000.0), one.way.is_within(1.0), meters.abs() <= 1000.0
+  require other.from.is_within(1000.0), other.way.is_within(1.0), other_meters.abs() <= 1000.0
+  require one.sine(other).abs() >= 0.3
+  require (one.point(meters) - other.point(other_meters)).is_within(0.01)
+
+  claim (one.point(one.meters_to(other)) - one.point(meters)).is_within(0.35)
+
+  prove (one.meters_to(other) - meters).abs() <= 0.1
+}
+
 // Where two lines cross on the floor. Neither runs back behind its landmark.
-fn crossing(village: Village, one: Line, other: Line) -> Vector? {
-  gap = village.site(other.landmark) - village.site(one.landmark)
-  sine = one.way().dot(other.way().turned_right())
-  along_one = gap.dot(other.way().turned_right()) / sine
-  along_other = gap.dot(one.way().turned_right()) / sine
-  point = village.site(one.landmark) + one.way() * along_one
-  if along_one >= 0.0 and along_other >= 0.0 and outwardness(point) <= edge_of_floor {
-    point
-  } else {
-    none
-  }
+fn crossing(village: Village, line: Line, other_line: Line) -> Vector? {
+  one = Ray { from: village.site(line.landmark), way: line.way() }
+  other = Ray { from: village.site(other_line.landmark), way: other_line.way() }
+  point = one.point(one.meters_to(other))
+  is_on_both = one.meters_to(other) >= 0.0 and other.meters_to(one) >= 0.0
+  if is_on_both and outwardness(point) <= edge_of_floor { point } else { none }
+}
+
+spec fn is_fresh_other(line: Line, other: Line) -> Bool {
+  other.landmark != line.landmark and not (line.walked - other.walked > 30.0)
+}
+
+spec fn is_partner(village: Village, line: Line, other: Line) -> Bool {
+  is_fresh_other(line, other)
+    and angle_between(line, other) >= 20_000_000
+    and crossing(village, line, other) is not none
 }
 
 // Tries a new line against the other landmarks' fresh ones.
 pub fn try_for_fix(village: Village, chart: Chart, line: Line) -> Outcome {
+  // There's a fix whenever there's a partner. It's with the nearest to a right angle, or the newer.
+  claim (result is :fix(_)) == chart.lines.any(other => is_partner(village, line, other))
+  claim if result is :fix(point) {
+    any i, best in chart.lines {
+      is_partner(village, line, best)
+        and identical(crossing(village, line, best), some(point))
+        and every j, other in chart.lines {
+          if is_partner(village, line, other) {
+            (angle_between(line, other), j) <= (angle_between(line, best), i)
+          }
+        }
+    }
+  }
+
+  // She's never sent into the mountains, or given a false reason.
+  claim if result is :fix(point) { outwardness(point) <= 1.000001 }
+  claim (result is :no_other_line) == not chart.lines.any(other => is_fresh_other(line, other))
+  claim if result is not :fix(_) {
+    (result is :too_nearly_in_line) == chart.lines.any(other => {
+      is_fresh_other(line, other) and angle_between(line, other) < 20_000_000
+    })
+  }
+
   var outcome = Outcome.no_other_line, best_angle = least_angle
-  for other in chart.lines {
+  spec var chosen = 0
+  for at, other in chart.lines {
+    invariant every j in 0..at {
+      if is_partner(village, line, chart.lines[j]) {
+        outcome is :fix(_) and (angle_between(line, chart.lines[j]), j) <= (best_angle, chosen)
+      }
+    }
+
+    invariant if outcome is :fix(point) {
+      0 <= chosen < at
+        and is_partner(village, line, chart.lines[chosen])
+        and best_angle == angle_between(line, chart.lines[chosen])
+        and identical(crossing(village, line, chart.lines[chosen]), some(point))
+    } else {
+      best_angle == least_angle
+    }
+
     if other.landmark == line.landmark or other.is_stale(line.walked) { continue }
     angle = angle_between(line, other)
 
@@ -47,6 +115,7 @@ pub fn try_for_fix(village: Village, chart: Chart, line: Line) -> Outcome {
     if angle >= best_angle and crossing(village, line, other) is some(point) {
       outcome = :fix(point)
       best_angle = angle
+      spec chosen = at
     } else if angle < least_angle and outcome is not :fix(_) {
       outcome = :too_nearly_in_line
     } else if outcome is :no_other_line {

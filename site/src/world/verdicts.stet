@@ -18,6 +18,14 @@ pub data Bearing { line: Line, truth: Vector }
 
 // The list is in the order that she took them, without those that she thought better of.
 pub fn add_bearing(edit bearings: List<Bearing>, bearing: Bearing) {
+  claim identical(
+    bearings,
+    (old bearings).filter(earlier => {
+      not (earlier.line.landmark == bearing.line.landmark
+        and bearing.line.walked - earlier.line.walked < 5.0)
+    }) + [bearing],
+  )
+
   bearings.retain(earlier => not earlier.is_retaken_by(bearing))
   bearings.push(bearing)
 }
@@ -37,6 +45,17 @@ pub fn Bearing.error(self, village: Village) -> F64 { @degrees_from(village, @li
 type Mistake = faced(Place) | behind
 
 fn Bearing.mistake(self, valley: Valley) -> Mistake? {
+  // She's only said to have faced another landmark, that she could hear and was nearly facing.
+  claim if result is some(:faced(place)) {
+    place != @line.landmark
+      and place != :inn
+      and is_audible(place.voice, valley.village.site(place), @truth, valley.wind)
+      and @degrees_from(valley.village, place).abs() <= 10.0
+      and @error(valley.village).abs() > 20.0
+  }
+
+  claim if result is some(:behind) { @error(valley.village).abs() > 135.0 }
+
   village = valley.village
   error = @error(village).abs()
   faced = landmarks.filter(place => {
