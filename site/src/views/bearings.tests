@@ -1,5 +1,5 @@
 // The numbered tests are the ticket's cases. In the first valley she starts facing 251.5 degrees.
-import test_tabs { BoundingBox, BrowserTab, css, wait }
+import test_tabs { BoundingBox, BrowserTab, css, open_blank_tab, wait }
 import ../reading {
   give_up, points_of, position_of, set_out_seeing_sounds, turn_to, walk, wind_angle, window_sizes,
 }
@@ -279,8 +279,13 @@ fn covers_circle(box: BoundingBox, circle: BoundingBox) -> Bool {
 test "in any window, the buttons and the words are in view, and cover neither the map nor the ring" {
   set_time_limit(240s)
 
-  tab = set_out_seeing_sounds()
+  // A touch screen has larger buttons in the header.
+  tab = open_blank_tab()
+  if each(false, true) { tab.add_touch_screen() }
+  tab.visit("/?valley=1")
   tab.set_frame_rate(1)
+  tab.click("Set out")
+  tab.click("See the sounds")
   var spoiled_in = List<(Str, Int, Int)>()
   for stage in ["first prompt", "fix", "no ring"] {
     if stage == "fix" {

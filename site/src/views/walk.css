@@ -78,6 +78,10 @@ footer {
 .pad :global(svg) { width: 1.25rem; height: 1.25rem }
 .pad.held { border-color: var(--scarf); color: var(--scarf) }
 
+@media (hover: none) {
+  .by-keys { display: none }
+}
+
 @media (hover: none), (max-width: 600px), (max-height: 480px) {
   .keys { display: none }
 }

@@ -27,7 +27,9 @@ pub view Walk() {
         <bearings.Report/>
         <p class="feeling" role="status">
           if game.journey.meters == 0.0 and game.reports.is_empty() {
-            "Stand and listen. Face a sound, and press its name, or 1 to 4, to take a bearing."
+            "Stand and listen. Face a sound, and press its name"
+            <span class="by-keys">", or 1 to 4,"</span>
+            " to take a bearing."
           } else {
             {feeling(@touch)}
           }
