@@ -60,7 +60,7 @@ test "case 2: two exact bearings mark the map where she is" {
 
   // Exact bearings are drawn from where she stood to their landmarks.
   for number, landmark in ["church", "chapel"] {
-    line = points_of(tab, if number == 0 { ".line + g polyline" } else { ".line + g + g polyline" })
+    line = points_of(tab, ".sighting:nth-of-type({number + 1}) polyline")
     expect line[0] == position_of(tab, ".start")
     expect line[1].distance_to(position_of(tab, ".name-{landmark}")) < 1.0
   }
@@ -209,7 +209,7 @@ test "a wrong fix and its words are the same wherever she really is" {
 
   // Only the ending knows better.
   give_up(tab)
-  expect points_of(tab, ".line + g polyline")[0] == position_of(tab, ".finish")
+  expect points_of(tab, ".sighting:first-of-type polyline")[0] == position_of(tab, ".finish")
 }
 
 test "the first prompt and the hints explain bearings" {

@@ -24,6 +24,7 @@ pub view Track() {
   start_label = if game.bearings.is_empty() { "-0.8em" } else { "1.4em" }
 
   <svg class="layer" role="img" aria-label="Your track across the valley">
+    for i, bearing in game.bearings key i { <Sighting bearing={bearing} number={i + 1}/> }
     for place in Place.all {
       <Pin class="name name-{place.name}" spot={pixel(game.valley.village.site(place))}>
         <text y="1.7em">{place.voice.title}</text>
@@ -31,7 +32,6 @@ pub view Track() {
     }
     <polyline class="track halo" points={line} pathLength="1"/>
     <polyline class="track line" points={line} pathLength="1"/>
-    for i, bearing in game.bearings key i { <Sighting bearing={bearing} number={i + 1}/> }
     for i, guess in game.pencil_marks key i { <Miss guess={guess}/> }
     <Pin class="start" spot={track[0]}><circle r="5"/><text y={start_label}>"Start"</text></Pin>
     <Pin class="finish" spot={track[track.size - 1]}><circle r="5"/></Pin>
