@@ -79,7 +79,8 @@ pub fn turn(angle: F64) {
 }
 
 pub fn guess(mark: Vector) {
-  add_guess(edit @pencil_marks, Guess { mark, truth: @journey.traveler.position })
+  truth = @journey.traveler.position
+  add_guess(edit @pencil_marks, Guess { mark, walked: @journey.meters, truth })
 }
 
 pub fn take_bearing(landmark: Place) {

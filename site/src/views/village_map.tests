@@ -1,5 +1,5 @@
 import test_tabs { BrowserTab, css, open_tab, wait }
-import ../reading { points_of, position_of, set_out_seeing_sounds, window_sizes }
+import ../reading { points_of, position_of, set_out_seeing_sounds, turn_to, walk, window_sizes }
 import ../world/valley { Valley }
 
 with test_tabs
@@ -60,6 +60,46 @@ test "a pencil mark can be moved until she walks on, and is judged at the end" {
 
   tab.click("Try again")
   expect tab.count(css(".pencil")) == 0
+}
+
+type Marking = tap | key | fix
+
+// Marks the map. A tap or a fix goes to one place the first time, and to another the second.
+fn mark_by(tab: BrowserTab, marking: Marking, is_first: Bool) {
+  match marking {
+    :tap => {
+      tab.point_at(css(".sheet"), if is_first { -100.0 } else { 100.0 }, 0.0)
+      tab.pointer_down()
+      tab.pointer_up()
+    }
+    :key => tab.press("l")
+    :fix => {
+      turn_to(tab, 246.7)
+      tab.press("1")
+      turn_to(tab, if is_first { 303.3 } else { 320.0 })
+      tab.press("2")
+    }
+  }
+}
+
+// This is case 7 of the ticket on setting out again.
+test "a tap, a key or a fix replaces the last mark by how far she has walked, not where she is" {
+  set_time_limit(120s)
+
+  marking = each(Marking.all)
+  (east, back, marks) = each((20.0, 20.0, 2), (40.0, 0.0, 2), (4.0, 0.0, 1))
+  tab = set_out_seeing_sounds()
+  tab.set_frame_rate(4)
+  mark_by(tab, marking, true)
+  first = position_of(tab, ".pencil")
+  for (degrees, meters) in [(90.0, east), (270.0, back)] {
+    turn_to(tab, degrees)
+    walk(tab, meters)
+  }
+
+  mark_by(tab, marking, false)
+  expect tab.count(css(".pencil")) == marks
+  expect position_of(tab, ".pencil:last-of-type").distance_to(first) > 9.0
 }
 
 test "in half of a laptop's screen, the map is large enough to read" {
