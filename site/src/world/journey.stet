@@ -48,13 +48,11 @@ pub type Journey {
   pub readonly meters: F64 = 0.0,
   pub readonly meters_on_road: F64 = 0.0,
   pub readonly has_arrived: Bool = false,
-  start: Vector,
+  pub readonly start: Listener,
   share_of_stride: F64 = 0.7,
 }
 
-pub fn Journey.new(start: Listener) -> Journey {
-  Journey { traveler: start, start: start.position }
-}
+pub fn Journey.new(start: Listener) -> Journey { Journey { traveler: start, start } }
 
 pub fn Journey.turn(edit self, angle: F64) { @traveler.heading += angle }
 
@@ -109,7 +107,7 @@ fn Journey.record(edit self, meters: F64, ground: Ground) {
 
 // Her actual track, from the start to where she stands.
 pub fn Journey.track(self) -> List<Vector> {
-  var track: List<Vector> = [@start]
+  var track: List<Vector> = [@start.position]
   for footfall in @footfalls { track.push(footfall.stance.position) }
   track.push(@traveler.position)
   track

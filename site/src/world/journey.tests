@@ -83,7 +83,7 @@ fn clearance(valley: Valley, journey: Journey) -> F64 {
 }
 
 // The nearest that she comes to any sleigh as she goes on for a while.
-fn closest_call(
+pub fn closest_call(
   valley: Valley,
   edit journey: Journey,
   intent: Intent,

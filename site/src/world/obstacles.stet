@@ -44,6 +44,11 @@ pub fn give_way(sleighs: [Sleigh], from: Vector, to: Vector, time: F64, seconds:
   from + step
 }
 
+// Whether she'd have to step aside, if she stood at this point.
+pub fn is_in_the_way(sleigh: Sleigh, point: Vector, time: F64) -> Bool {
+  escape_from(sleigh, point, time) is some(escape) and escape.meters > 0.0
+}
+
 // Which way she has to go to give a sleigh its berth, and how far. That's negative if she's clear.
 data Escape { aside: Vector, meters: F64 }
 

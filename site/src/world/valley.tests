@@ -3,7 +3,7 @@ import ./vector { toward }
 import ./voice { Voice }
 
 // The reach of a landmark, worked out from angles and without the code that fades a sound.
-fn is_within_reach(valley: Valley, place: Place, point: Vector) -> Bool {
+pub fn is_within_reach(valley: Valley, place: Place, point: Vector) -> Bool {
   site = valley.village.site(place)
   off_wind = site.bearing_to(point) - valley.wind.bearing
   site.distance_to(point) <= place.voice.reach * (1.0 + valley.wind.strength * off_wind.cos())
