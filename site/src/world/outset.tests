@@ -1,8 +1,8 @@
 import math { pi }
 import ./journey { Intent, closest_call }
+import ./obstacles { nearest_footing }
 import ./valley { Number, is_within_reach, last_number }
 import ./vector { at, toward }
-import ./village { outwardness }
 
 const forward = Intent { walk: 1.0 }
 
@@ -94,7 +94,10 @@ test "however near to a sleigh a walk can begin, it passes a meter clear of her"
   for sleigh in valley.sleighs {
     for step in 0..36 {
       way = F64(bearing).to_radians() + F64(step) * 0.37 * pi
-      position = sleigh.position(0.0) + toward(way) * (0.5 * F64(step))
+      spot = sleigh.position(0.0) + toward(way) * (0.5 * F64(step))
+
+      // By a road's end that can be up the mountain, where she can't have stood.
+      position = nearest_footing(valley.village, spot)
       if not can_begin(valley, position) { continue }
       var journey = Journey(Listener { position, heading: way + pi })
       expect closest_call(valley, edit journey, Intent { walk: F64(walk) }, 3.0, 0.05) > 1.0
