@@ -4,7 +4,9 @@ import ./controls
 import ./world/chart { Chart, Line }
 import ./world/fix { describe, try_for_fix }
 import ./world/guesses { Guess, add_guess }
+import ./world/hearing { Listener }
 import ./world/journey { Journey }
+import ./world/outset { next_start }
 import ./world/sketch { to_map }
 import ./world/valley { Number, Valley, last_number }
 import ./world/vector { Vector }
@@ -52,7 +54,14 @@ fn number_in_address() -> Number? { Number.of(try (try router.query("valley")).t
 pub fn set_out(chosen: Number) {
   router.replace("?valley={chosen}")
   @number = chosen
-  @journey = Journey(@valley.start)
+  begin_at(@valley.start)
+}
+
+pub fn try_again() { begin_at(@journey.start) }
+pub fn set_out_from_here() { begin_at(next_start(@valley, @journey)) }
+
+fn begin_at(start: Listener) {
+  @journey = Journey(start)
   @pencil_marks = []
   @chart = Chart()
   @reports = []

@@ -1,7 +1,7 @@
 // These tests play the page, and read what it tells the mixer.
 import test_tabs { BrowserTab, css, open_tab, wait }
 import ./prompt_device { PromptDevice }
-import ./world/hearing { Source }
+import ./world/hearing { Listener, Source }
 import ./world/valley { Valley }
 import ./world/vector { toward }
 
@@ -45,12 +45,12 @@ fn is_same_source(heard: Source, real: Source) -> Bool {
     and [0.0, 7.0, 300.0].all(time => heard.position(time).distance_to(real.position(time)) < 1e-6)
 }
 
-fn expect_start_of(valley: Valley) {
+fn expect_start_of(valley: Valley, start: Listener) {
   (scene, cue) = last_start()
   expect scene.wind == valley.wind
   expect scene.sources.size == 9 and scene.sources.count(source => source.voice == :sleigh) == 4
   for i, source in valley.sources() { expect is_same_source(scene.sources[i], source) }
-  expect cue.listener == valley.start and cue.footfall is none
+  expect cue.listener == start and cue.footfall is none
   expect cue.time < 0.15 and cue.storm == 1.0 and cue.volume == 1.0 and not cue.is_paused
 }
 
@@ -58,7 +58,7 @@ test "each walk starts the mixer on its own valley's buildings, sleighs, wind an
   set_time_limit(120s)
 
   tab = set_out_in(412)
-  expect_start_of(Valley(412))
+  expect_start_of(Valley(412), Valley(412).start)
   for (button, number) in [("Try again", 412), ("Next valley", 413)] {
     tab.key_down("up")
     wait(1s)
@@ -68,8 +68,28 @@ test "each walk starts the mixer on its own valley's buildings, sleighs, wind an
     wait(2s)
     tab.click(button)
     wait(200ms)
-    expect_start_of(Valley(number))
+    expect_start_of(Valley(number), Valley(number).start)
   }
+}
+
+test "setting out from here starts the mixer afresh, just where she stood and as she faced" {
+  set_time_limit(120s)
+
+  tab = set_out_in(412)
+  for key in ["up", "right"] {
+    tab.key_down(key)
+    wait(1s)
+    tab.key_up(key)
+  }
+
+  tab.click("Pause")
+  tab.click("Give up and see where I am")
+  wait(2s)
+  stood = last_cue().listener
+  expect stood.position != Valley(412).start.position
+  tab.click("Set out from here")
+  wait(200ms)
+  expect_start_of(Valley(412), stood)
 }
 
 test "the mixer is told the time on every frame, and how she turns, walks and steps" {

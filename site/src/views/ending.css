@@ -20,6 +20,7 @@ dl { display: flex; flex-wrap: wrap; gap: 0.5rem 1.4rem; justify-content: center
 dl div { display: block; text-align: center }
 dt { color: var(--faint-ink); font-size: 0.82rem; font-style: italic; font-weight: 400 }
 dd { font-size: 1.25rem }
+.row { justify-content: center }
 
 /* It has a row to itself, and doesn't make the summary any wider. */
 details { flex: 100%; contain: inline-size; margin: 0; padding: 0; border: none }
@@ -44,6 +45,10 @@ li { margin: 0 }
 
 @media (max-width: 480px) and (max-height: 700px) {
   .summary:has(details) { gap: 0.3rem; padding: 0.5rem 0.8rem }
+}
+
+@media (max-width: 480px) and (max-height: 560px) {
+  h1, dd { font-size: 1.1rem }
 }
 
 @media (max-height: 480px) {

@@ -32,7 +32,12 @@ pub view Ending() {
         <button class="primary" disabled={@is_too_soon} on.click={game.set_out(game.next_number)}>
           "Next valley"
         </button>
-        <button disabled={@is_too_soon} on.click={game.set_out(game.number)}>"Try again"</button>
+        <button disabled={@is_too_soon} on.click={game.try_again()}>"Try again"</button>
+        if not game.journey.has_arrived {
+          <button disabled={@is_too_soon} on.click={game.set_out_from_here()}>
+            "Set out from here"
+          </button>
+        }
       </div>
       if not game.bearings.is_empty() {
         <details on.toggle={@list_toggles += 1}>
@@ -55,10 +60,7 @@ view Figures(journey: Journey) {
     <Figure label="Walked" value={meters(journey.meters)}/>
     <Figure label="By road" value={meters(journey.meters_on_road)}/>
     if journey.has_arrived {
-      <Figure
-        label="As the crow flies"
-        value={meters(game.valley.start.position.distance_to(here))}
-      />
+      <Figure label="As the crow flies" value={meters(journey.start.position.distance_to(here))}/>
     } else {
       <Figure label="From the inn" value={meters(game.valley.village.inn.distance_to(here))}/>
     }

@@ -42,7 +42,7 @@ fn road_on_the_way(valley: Valley) -> F64 {
   F64(line.count(point => valley.village.ground_at(point) == :road))
 }
 
-fn figure(tab: BrowserTab, position: Int) -> F64 {
+pub fn figure(tab: BrowserTab, position: Int) -> F64 {
   tab.texts(css("dd"))[position].replace(" m", "").to_float() else panic("it isn't in meters")
 }
 
@@ -165,7 +165,7 @@ test "in any window, a long list of bearings opens by key, and leaves the track 
   give_up(tab)
   tab.set_frame_rate(1)
   tab.resize(800, 600)
-  for _ in 0..3 { tab.press("tab") }
+  for _ in 0..4 { tab.press("tab") }
   tab.press("enter")
   wait(1s)
   expect tab.count(css("li")) == 20 and tab.texts(css(".sighting")).last() == "20"

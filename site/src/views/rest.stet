@@ -30,6 +30,7 @@ pub view Rest() {
       <li>"Where a sleigh passes, there's a road, and roads are quicker."</li>
       <li>"When you hear a fiddle, follow it."</li>
       <li>"To mark the map, tap it, or move the pencil with I, J, K and L."</li>
+      <li>"If you give up, Set out from here lets you practice the part that beat you."</li>
     </ul>
     <div class="row">
       <button class="primary" autofocus on.click={walk_on()}>"Walk on"</button>

@@ -1,0 +1,200 @@
+// The numbered tests are the cases in the ticket on setting out again. Case 7 is with the map's.
+import test_tabs { BrowserTab, becomes_true, css, open_blank_tab, wait }
+import ../reading {
+  give_up, points_of, position_of, set_out_seeing_sounds, turn_to, walk, wind_angle, window_sizes,
+}
+import ./ending { figure }
+
+with test_tabs
+
+const button = "Set out from here"
+
+fn figures(tab: BrowserTab) -> List<Text> { tab.texts(css("dl div")) }
+fn has_first_prompt(tab: BrowserTab) -> Bool { tab.has_text(css(".feeling"), "Stand and listen.") }
+
+fn go_south(tab: BrowserTab, meters: F64) {
+  turn_to(tab, 180.0)
+  walk(tab, meters)
+}
+
+// The wind is behind her, so it doesn't turn her.
+fn give_up_near_the_inn() -> BrowserTab {
+  tab = set_out_seeing_sounds()
+  turn_to(tab, 270.5)
+  tab.set_frame_rate(1)
+  tab.key_down("up")
+  wait(104s)
+  tab.key_up("up")
+  give_up(tab)
+  expect figure(tab, 3).is_near(60.0, 2.0)
+  tab
+}
+
+test "case 1: the second ending starts where the first walk ended, and has nothing of that walk" {
+  set_time_limit(120s)
+
+  tab = set_out_seeing_sounds()
+  go_south(tab, 40.0)
+  give_up(tab)
+  finish = position_of(tab, ".finish")
+  expect finish.distance_to(position_of(tab, ".start")) > 20.0
+  expect figures(tab) == ["Time 0:14", "Walked 40 m", "By road 0 m", "From the inn 353 m"]
+  tab.click(button)
+  expect tab.is_visible("Valley 1")
+  give_up(tab)
+  expect figures(tab) == ["Time 0:00", "Walked 0 m", "By road 0 m", "From the inn 353 m"]
+  expect position_of(tab, ".start") == finish
+  expect points_of(tab, ".track.line") == [finish, finish]
+}
+
+test "case 2: she faces as she did, with a blank map, the first prompt and no bearings" {
+  set_time_limit(120s)
+
+  tab = set_out_seeing_sounds()
+  for (degrees, key) in [(246.7, "1"), (303.3, "2")] {
+    turn_to(tab, degrees)
+    tab.press(key)
+  }
+
+  go_south(tab, 40.0)
+  turn_to(tab, 0.0)
+  (traces, wind) = (css(".pencil, .bearing, .report span"), wind_angle(tab))
+  expect tab.count(traces) == 4 and not has_first_prompt(tab)
+  give_up(tab)
+  tab.click(button)
+  wait(1s)
+  expect tab.count(traces) == 0 and has_first_prompt(tab) and wind_angle(tab) == wind
+  tab.press("1")
+  expect tab.texts(css(".report")) == ["Church, facing north. No fix: there's no other fresh line."]
+  give_up(tab)
+  tab.click(css("summary"))
+  expect tab.texts(css("li")) == ["Church, 99° to the right."]
+  expect tab.count(css(".sighting")) == 1 and tab.count(css(".miss")) == 0
+}
+
+test "case 3: she sets out from a road, and her first steps are on packed snow" {
+  set_time_limit(120s)
+
+  tab = set_out_seeing_sounds()
+  go_south(tab, 55.0)
+  tab.key_down("up")
+  expect becomes_true(10s, () => tab.is_visible("Packed snow. This is a road."))
+  tab.key_up("up")
+  give_up(tab)
+
+  // The road lies from 59 to 66 meters along her way, so she's at its very edge.
+  expect figures(tab)[1] == "Walked 59 m"
+  finish = position_of(tab, ".finish")
+  tab.click(button)
+  tab.key_down("up")
+  wait(1s)
+  tab.key_up("up")
+  expect tab.is_visible("Packed snow. This is a road.")
+  give_up(tab)
+  expect figures(tab)[..3] == ["Time 0:01", "Walked 4 m", "By road 4 m"]
+  expect position_of(tab, ".start").distance_to(finish) < 0.2
+}
+
+test "case 4: 60 meters from the inn is too near, so she starts where her track was 100 from it" {
+  set_time_limit(120s)
+
+  tab = give_up_near_the_inn()
+  track = points_of(tab, ".track.line")
+  tab.click(button)
+  give_up(tab)
+  expect 100.0 <= figure(tab, 3) <= 102.0
+  expect track.has(position_of(tab, ".start"))
+}
+
+test "case 5: the crow flies from the new start, and at the inn she can only try that walk again" {
+  set_time_limit(120s)
+
+  tab = give_up_near_the_inn()
+  tab.click(button)
+  tab.set_frame_rate(1)
+  tab.key_down("up")
+  expect becomes_true(40s, () => tab.is_visible("You reach the inn"))
+  tab.key_up("up")
+  expect tab.texts(css("dt"))[3] == "As the crow flies" and figure(tab, 3).is_near(86.0, 1.0)
+  wait(2s)
+  expect tab.texts(css(".summary button")) == ["Next valley", "Try again"]
+  tab.click("Try again")
+  give_up(tab)
+  expect 100.0 <= figure(tab, 3) <= 102.0
+}
+
+test "case 6: Try again keeps the new start, and a reload or the next valley has the usual one" {
+  set_time_limit(120s)
+
+  tab = set_out_seeing_sounds()
+  go_south(tab, 40.0)
+  give_up(tab)
+  (usual, moved) = (position_of(tab, ".start"), position_of(tab, ".finish"))
+  tab.click(button)
+  give_up(tab)
+  expect tab.address() == "/?valley=1"
+  choice = each("Try again", "reload", "Next valley")
+  if choice == "reload" { tab.reload() }
+  tab.click(if choice == "reload" { "Set out" } else { choice })
+  give_up(tab)
+  match choice {
+    "Try again" => expect position_of(tab, ".start") == moved
+    "reload" => expect position_of(tab, ".start") == usual
+    else => expect figures(tab)[3] == "From the inn 376 m"
+  }
+}
+
+test "the button waits as the others do, and by keyboard she can set out again and again" {
+  set_time_limit(120s)
+
+  tab = set_out_seeing_sounds()
+  turn_to(tab, 270.5)
+  tab.set_frame_rate(2)
+  for (key, left) in [("enter", "339"), ("space", "325"), ("enter", "311")] {
+    walk(tab, 14.0)
+    tab.press("escape")
+    tab.press_in("Give up and see where I am", "enter")
+    expect figures(tab) == ["Time 0:05", "Walked 14 m", "By road 0 m", "From the inn {left} m"]
+    wait(1s)
+    expect tab.is_disabled(button)
+    wait(1s)
+    for _ in 0..3 { tab.press("tab") }
+    expect tab.is_focused(button)
+    tab.press(key)
+  }
+}
+
+test "the hints mention it" {
+  tab = set_out_seeing_sounds()
+  tab.click("Pause")
+  expect tab.has_text(css("dialog"), "If you give up, Set out from here")
+}
+
+test "in any window, with or without a touch screen, the three buttons are in view and apart" {
+  set_time_limit(120s)
+
+  tab = open_blank_tab()
+  if each(false, true) { tab.add_touch_screen() }
+  tab.visit("/?valley=1")
+  tab.click("Set out")
+  tab.press("1")
+  give_up(tab)
+  var spoiled_in = List<(Int, Int)>()
+  for (across, down) in window_sizes() {
+    tab.resize(across, down)
+    boxes = tab.bounding_boxes(css(".summary button"))
+    expect boxes.size == 3
+    is_clear = boxes.all(box => {
+      box.x >= 0.0
+        and box.x + box.width <= F64(across)
+        and box.y >= 0.0
+        and box.y + box.height <= F64(down)
+        and box.height >= 30.0
+        and boxes.count(other => other.overlaps(box)) == 1
+    })
+
+    if not is_clear { spoiled_in.push((across, down)) }
+  }
+
+  expect spoiled_in == []
+}
