@@ -144,6 +144,22 @@ test "case 6: Try again keeps the new start, and a reload or the next valley has
   }
 }
 
+test "she sets out from a cottage's wall, and the first prompt stays while she stands there" {
+  set_time_limit(120s)
+
+  tab = set_out_seeing_sounds()
+  tab.set_frame_rate(1)
+  walk(tab, 84.0)
+  expect tab.is_visible("A cottage. Nobody comes to the door.")
+  give_up(tab)
+  finish = position_of(tab, ".finish")
+  tab.click(button)
+  wait(2s)
+  expect has_first_prompt(tab)
+  give_up(tab)
+  expect position_of(tab, ".start") == finish
+}
+
 test "the button waits as the others do, and by keyboard she can set out again and again" {
   set_time_limit(120s)
 

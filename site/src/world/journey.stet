@@ -85,7 +85,11 @@ fn Journey.tick(edit self, valley: Valley, intent: Intent, seconds: F64) {
   ground = valley.village.ground_at(from)
   stride = toward(@traveler.heading) * (max(intent.walk, -backing_share) * speed_on(ground))
   to = obstacles.give_way(valley.sleighs, from, from + stride * seconds, @time, seconds)
-  @traveler.position = obstacles.nearest_footing(valley.village, to)
+
+  // Standing still at a wall, she'd be moved by rounding if she found her footing again.
+  if to != from {
+    @traveler.position = obstacles.nearest_footing(valley.village, to)
+  }
 
   meters = from.distance_to(@traveler.position)
   if ground == :snow {

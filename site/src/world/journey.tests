@@ -57,6 +57,20 @@ test "walls and mountains stop her, and she feels them" {
   expect obstacles.touch_at(valley.village, uphill.traveler.position) == :mountainside
 }
 
+test "a walk that begins against a wall or the mountains counts no meters until she moves" {
+  valley = Valley(1)
+  village = valley.village
+  for step in 0..60 {
+    way = toward(F64(step))
+    for spot in [village.church + way, village.cottages[0] + way, way * 400.0] {
+      position = obstacles.nearest_footing(village, spot)
+      var journey = Journey(Listener { position })
+      journey.advance(valley, Intent { turn: 1.0 }, 0.5)
+      expect journey.meters == 0.0 and journey.traveler.position == position
+    }
+  }
+}
+
 test "standing in the road, she steps aside for a sleigh" (number: Number) {
   valley = Valley(number)
   var journey = Journey(Listener { position: valley.village.roads[0].point_at(0.12) })
