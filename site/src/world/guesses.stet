@@ -15,6 +15,10 @@ pub fn Guess.error(self) -> F64 { @place().distance_to(@truth) }
 
 // If this went by the truth, a mark that vanished would tell her that she had walked in a circle.
 pub fn add_guess(edit guesses: List<Guess>, guess: Guess) {
+  spec count = (old guesses).size
+  spec replaces = count > 0 and guess.walked - (old guesses)[count - 1].walked < 5.0
+  claim identical(guesses, (old guesses)[..if replaces { count - 1 } else { count }] + [guess])
+
   if guesses.last() is some(last) and guess.walked - last.walked < second_thoughts {
     _ = guesses.pop()
   }

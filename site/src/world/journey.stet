@@ -52,7 +52,14 @@ pub type Journey {
   share_of_stride: F64 = 0.7,
 }
 
-pub fn Journey.new(start: Listener) -> Journey { Journey { traveler: start, start } }
+pub fn Journey.new(start: Listener) -> Journey {
+  // A walk begins at its start, with nothing behind it.
+  claim identical(result.traveler, start) and identical(result.start, start)
+  claim result.time == 0.0 and result.meters == 0.0 and result.meters_on_road == 0.0
+  claim result.footfalls.is_empty() and not result.has_arrived
+
+  Journey { traveler: start, start }
+}
 
 pub fn Journey.turn(edit self, angle: F64) { @traveler.heading += angle }
 
