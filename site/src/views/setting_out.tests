@@ -160,6 +160,28 @@ test "she sets out from a cottage's wall, and the first prompt stays while she s
   expect position_of(tab, ".start") == finish
 }
 
+test "a start on either side of a building doesn't cover its name, with or without a bearing" {
+  set_time_limit(120s)
+
+  // She stops just south of the chapel, or just north of it.
+  tab = set_out_seeing_sounds()
+  turn_to(tab, each(298.0, 318.0))
+  tab.set_frame_rate(1)
+  walk(tab, 64.4)
+  give_up(tab)
+  for has_bearing in [false, true] {
+    tab.click(button)
+    if has_bearing { tab.press("1") }
+    give_up(tab)
+    expect position_of(tab, ".start").distance_to(position_of(tab, ".name-chapel")) < 20.0
+    for (width, height) in [(360, 640), (1280, 800)] {
+      tab.resize(width, height)
+      wait(1s)
+      expect not tab.bounding_box(css(".start")).overlaps(tab.bounding_box(css(".name-chapel")))
+    }
+  }
+}
+
 test "the button waits as the others do, and by keyboard she can set out again and again" {
   set_time_limit(120s)
 

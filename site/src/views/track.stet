@@ -16,6 +16,12 @@ fn pixel(ground: Vector) -> Vector {
   at(spot.x, spot.y)
 }
 
+// A name goes just below its building. If she set out from nearby, it leaves room for "Start".
+fn name_height(site: Vector, start: Vector) -> Str {
+  if site.distance_to(start) > 60.0 { return "1.7em" }
+  if start.y < site.y { "-2.2em" } else { "2.7em" }
+}
+
 pub view Track() {
   track = game.journey.track().map(point => pixel(point))
   line = polyline(track)
@@ -26,8 +32,9 @@ pub view Track() {
   <svg class="layer" role="img" aria-label="Your track across the valley">
     for i, bearing in game.bearings key i { <Sighting bearing={bearing} number={i + 1}/> }
     for place in Place.all {
-      <Pin class="name name-{place.name}" spot={pixel(game.valley.village.site(place))}>
-        <text y="1.7em">{place.voice.title}</text>
+      site = game.valley.village.site(place)
+      <Pin class="name name-{place.name}" spot={pixel(site)}>
+        <text y={name_height(site, game.journey.start.position)}>{place.voice.title}</text>
       </Pin>
     }
     <polyline class="track halo" points={line} pathLength="1"/>
