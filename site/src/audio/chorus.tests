@@ -1,9 +1,10 @@
 // These tests count each bell's strokes in a whole valley's sound, with the wind, the mill, the
 // sleighs, her steps and the other bells all playing. A bell's part of that sound is whatever goes
 // missing when its recording is swapped for silence.
-import ../world/hearing { is_audible }
+import ../world/hearing { Listener, is_audible }
 import ../world/journey { Intent, Journey }
 import ../world/valley { Number, Valley, last_number }
+import ../world/vector { at }
 import ../world/village { Place }
 import ../world/voice { Voice }
 import ./instruments
@@ -75,6 +76,20 @@ test "from a start, each bell in earshot is heard to strike its count, on time" 
 
   mixers = Mixers(44100.0)
   for number in 1..=last_number by 70 { expect_true_strokes(mixers, number) }
+}
+
+test "from the church's wall, its first stroke is heard, though it falls as the sound fades in" {
+  set_time_limit(120s)
+
+  (valley, mixers) = (Valley(1), Mixers(44100.0))
+  listener = Listener { position: valley.village.church + at(Place.church.radius, 0.0) }
+  for late in [0.0, 0.05, 0.1] {
+    heard = [mixers.whole, mixers.without[Int(Tower.church)]].map(mixer => {
+      listen(mixer, scene_of(valley), 4.0, time => Cue { time: late + time, listener, storm: 1.0 })
+    })
+
+    expect strokes_in(heard[0], heard[1], :church).size == 3
+  }
 }
 
 type Break = pause | stall
