@@ -53,3 +53,60 @@ has walked 5 m.
    With a Russian one's, the I key doesn't move the pencil. The buttons and taps still work.
 4. **May "Start" cover a name on the smallest screens?** At 568x320, take a bearing at valley 1's
    usual start and give up. "Start" hides the end of "Chapel".
+
+## 2027-01-08, second review, of commit cb85067
+
+Two small bugs were found, both with her pencil marks. The program wasn't changed, so the first
+review's bug is still open too.
+
+### What was tried
+
+- **The built page in Chromium:** marks at the map's edges, two-finger gestures, the keys after a
+  click on the switch, Caps Lock, the number pad, leaving the page and coming Back, blocked storage,
+  large text, high contrast, and a failed download of the sound's script.
+- **Its real sound.** The school struck five each time at sample rates of 8,000, 44,100 and 192,000,
+  and the sound kept time. The lesson's sleigh passed from left to right, and fell from 1,824 to
+  1,700 Hz, where Doppler's formula gives 1,826 and 1,698.
+- **A walk of two hours and 20 km,** on a quickened clock. It still ran at 60 frames a second.
+- **Junctions where two sleighs meet,** in the first five minutes of all 999 valleys. In 86,613
+  tries at 1,538 meetings, standing or walking, neither sleigh came within 1.9 m of her.
+
+Nobody listened, and no other browser, real phone or screen reader was tried. Touch was emulated.
+
+### Bugs
+
+**1. The ending can cut off or hide how far off a mark was, so that "470 m off" reads "0 m off".**
+In valley 1, set out, mark the map once, and give up.
+
+| Window | The mark | The right answer | What she sees |
+|-|-|-|-|
+| 390x844, touch | The west end of the long road, 8.3% across the map's drawing and 56% down | 470 m off | "0 m off", at the screen's edge |
+| 390x844, touch | About 15 m along that road, 10% across and 58% down | 461 m off | "61 m off", after a sliver of the 4 |
+| 1280x800, or 844x390 | The mountains due south, 50% across and 94% down | 362 m off | No cross or figure. Both are under the summary |
+
+README.md says of a mark that "the end shows how far off you were", and the figure is shown nowhere
+else. The first two marks are on the valley's floor, and what's left looks like a whole figure. The
+first also loses a digit on a 768x1024 tablet.
+
+**2. Pinching the map to enlarge it replaces her mark or her fix.** In valley 1 at 390x844, set out,
+and take exact bearings on the church and the chapel. Put two fingers on the map, at (160, 200) and
+(220, 200), and spread them. Then give up.
+
+The page zoomed in, and her fix was gone. There was a mark where the second finger landed, and the
+ending scored it "154 m off". The right answer is "0 m off", as it is without the pinch. README.md
+says that a mark is made by "a tap, a key or a fix", and a pinch is none of those. It's the natural
+way to read a small map, and she's likeliest to do it just after a fix.
+
+### For the owner to decide
+
+1. **Should the ending's buttons restart sound that the browser has stopped?** Walk on does, since a
+   phone may stop it while the page is hidden. Next valley, Try again and Set out from here don't.
+   The new walk is silent, with nothing to say so, until she pauses and walks on. This isn't listed
+   as a bug because the sound was stopped by hand, with `AudioContext.suspend()` at the ending.
+   Chromium didn't leave it stopped by itself, so it's worth a try on a real phone.
+2. **Should the page work in a dark high-contrast theme?** With forced colors, the four landmarks'
+   names and signatures on the map are white blots, and her mark is dark blue on black. In the
+   ending, those names and "m off" are white on white.
+3. **Should one failed download of the sound be tried again?** After one 503 for its script, the
+   page says "No sound here, so it's drawn". It still did after Walk on, with the server mended, and
+   nothing suggests a reload.
