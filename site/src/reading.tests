@@ -48,6 +48,12 @@ pub fn walk(tab: BrowserTab, meters: F64) {
   tab.key_up("up")
 }
 
+// Taps the map so many percent across and down its drawing.
+pub fn tap_map(tab: BrowserTab, across: F64, down: F64) {
+  tab.finger_down(css(".sheet"), 7.0 * (across - 50.0), 5.2 * (down - 50.0))
+  tab.finger_up()
+}
+
 // Gives up, and waits for the snow to clear.
 pub fn give_up(tab: BrowserTab) {
   tab.click("Pause")
