@@ -1,5 +1,5 @@
 import test_tabs { BoundingBox, BrowserTab, css, open_tab, wait }
-import ../reading { give_up, tap_map }
+import ../reading { give_up, tap_map, window_sizes }
 
 with test_tabs
 
@@ -50,4 +50,75 @@ test "the whole figure of a mark at the road's west end, in the south or in a co
     tab.click("Try again")
     wait(1s)
   }
+}
+
+// A place along one side of the map's drawing, from one edge to the other.
+type Tenths = Int where 0 <= it <= 10
+type Marks = List<(Tenths, Tenths)> where 1 <= it.size <= 3
+type Width = Int where 320 <= it <= 1920
+type Height = Int where 320 <= it <= 1200
+
+// Whether each figure is in view, and just over its own cross, which is in view too.
+fn shows_every_score(tab: BrowserTab, width: Int) -> Bool {
+  (figures, crosses) =
+    (tab.bounding_boxes(css(".miss text")), tab.bounding_boxes(css(".miss path")))
+  summary = tab.bounding_box(css(".summary"))
+  expect figures.size == crosses.size
+  for i, figure in figures {
+    cross = crosses[i]
+    is_over_it = figure.x < cross.x + cross.width / 2.0 < figure.x + figure.width
+      and (figure.y + figure.height - cross.y).abs() < 8.0
+    if not (is_over_it and [figure, cross].all(box => is_in_view(box, width, summary))) {
+      return false
+    }
+  }
+
+  true
+}
+
+fn mark_and_give_up(marks: [(Tenths, Tenths)], has_list: Bool) -> BrowserTab {
+  tab = set_out_in(1280, 800)
+  tab.key_down("up")
+  for (across, down) in marks {
+    tap_map(tab, 0.5 + 9.9 * F64(across), 0.5 + 9.9 * F64(down))
+    if has_list {
+      for key in ["1", "4"] { tab.press(key) }
+    }
+
+    wait(3s)
+  }
+
+  give_up(tab)
+  tab.set_frame_rate(1)
+  if has_list { tab.click(css("summary")) }
+  expect tab.count(css(".miss")) == marks.size
+  tab
+}
+
+test "wherever she marks, in any window, each figure is whole and just over its cross" (
+  marks: Marks,
+  has_list: Bool,
+  width: Width,
+  height: Height,
+) {
+  set_time_limit(120s)
+
+  tab = mark_and_give_up(marks, has_list)
+  tab.resize(width, height)
+  wait(1s)
+  expect shows_every_score(tab, width)
+}
+
+test "in any window, marks in all four corners and a long list leave every figure whole" {
+  set_time_limit(120s)
+
+  tab = mark_and_give_up([(0, 0), (10, 0), (0, 10), (10, 10), (5, 0)], has_list: true)
+  var spoiled_in = List<(Int, Int)>()
+  for (width, height) in window_sizes() {
+    tab.resize(width, height)
+    wait(1s)
+    if not shows_every_score(tab, width) { spoiled_in.push((width, height)) }
+  }
+
+  expect (spoiled_in.size, spoiled_in) == (0, [])
 }
