@@ -10,7 +10,9 @@ import ../world/vector { Vector, at }
 pub var screen = window_size()
 
 // How many pixels at the foot of the window the view from above has to keep clear of.
-pub var covered = 0.0
+var covered = 0.0
+
+pub live overlook = shots.overlook(@screen, @covered, game.pencil_marks.map(guess => guess.place()))
 
 live scenery = Scenery(game.valley.village, game.number)
 
@@ -43,8 +45,8 @@ fn current_shot() -> Shot {
     :title => shots.opening(game.valley.village, @screen, game.time)
     :walking | :paused => shots.whiteout(game.journey.traveler, @screen)
     :ended if Window.matches_media("(prefers-reduced-motion: reduce)") =>
-      shots.clearing(game.journey.traveler, @screen, @covered, 1.0)
-    :ended => shots.clearing(game.journey.traveler, @screen, @covered, game.clearness)
+      shots.clearing(game.journey.traveler, @screen, @overlook, 1.0)
+    :ended => shots.clearing(game.journey.traveler, @screen, @overlook, game.clearness)
   }
 }
 

@@ -31,7 +31,7 @@ text {
   animation: appear 0.4s 3.8s backwards;
 }
 
-.miss {
+.tie, .miss {
   fill: currentColor;
   stroke: currentColor;
   stroke-linecap: round;
@@ -39,7 +39,7 @@ text {
   animation: appear 0.8s 4s backwards;
 }
 
-.miss polyline { stroke-width: 1.3; stroke-dasharray: 1 4 }
+.tie polyline { stroke-width: 1.3; stroke-dasharray: 1 4 }
 .miss path { stroke-width: 2 }
 
 .sighting { color: #2f5fa8; fill: currentColor; font-size: 0.85em; animation: appear 0.8s backwards }

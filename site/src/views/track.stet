@@ -1,20 +1,14 @@
 // Her actual track and the names of the places, laid over the valley once the snow has cleared.
 import ../game
-import ../picture/camera { above }
 import ../picture/shots
 import ../world/guesses { Guess }
-import ../world/vector { Vector, at, toward }
+import ../world/vector { Vector, toward }
 import ../world/verdicts { Bearing }
 import ../world/village { Place }
 import ./drawing { polyline }
 import ./landscape
 
-live overlook = shots.overlook(landscape.screen, landscape.covered)
-
-fn pixel(ground: Vector) -> Vector {
-  spot = @overlook.project(above(ground, 0.0)) else panic("the whole valley is in view")
-  at(spot.x, spot.y)
-}
+fn pixel(ground: Vector) -> Vector { shots.pixel_of(landscape.overlook, ground) }
 
 // A name goes just below its building. If she set out from nearby, it leaves room for "Start".
 fn name_height(site: Vector, start: Vector) -> Str {
@@ -39,9 +33,11 @@ pub view Track() {
     }
     <polyline class="track halo" points={line} pathLength="1"/>
     <polyline class="track line" points={line} pathLength="1"/>
-    for i, guess in game.pencil_marks key i { <Miss guess={guess}/> }
+    for i, guess in game.pencil_marks key i { <Tie guess={guess}/> }
     <Pin class="start" spot={track[0]}><circle r="5"/><text y={start_label}>"Start"</text></Pin>
     <Pin class="finish" spot={track[track.size - 1]}><circle r="5"/></Pin>
+    // These come last, since a figure that had a digit covered would read as a smaller one.
+    for i, guess in game.pencil_marks key i { <Miss guess={guess}/> }
   </svg>
 }
 
@@ -58,18 +54,21 @@ view Sighting(bearing: Bearing, number: Int) {
   </g>
 }
 
-// Where she thought she was, tied to where she really was.
-view Miss(guess: Guess) {
+// A dotted line from where she thought she was to where she really was.
+view Tie(guess: Guess) {
   (thought, truth) = (pixel(guess.place()), pixel(guess.truth))
 
-  <g class="miss">
+  <g class="tie">
     <polyline points={polyline([thought, truth])}/>
     <circle cx={truth.x} cy={truth.y} r="3"/>
-    <Pin spot={thought}>
-      <path d="M-5-5 5 5M5-5-5 5"/>
-      <text y="-0.8em">"{guess.error().to_fixed(0)} m off"</text>
-    </Pin>
   </g>
+}
+
+view Miss(guess: Guess) {
+  <Pin class="miss" spot={pixel(guess.place())}>
+    <path d="M-5-5 5 5M5-5-5 5"/>
+    <text y="-0.8em">"{guess.error().to_fixed(0)} m off"</text>
+  </Pin>
 }
 
 view Pin(spot: Vector, children: view(), ...g) {

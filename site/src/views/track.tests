@@ -1,3 +1,4 @@
+import random
 import test_tabs { BoundingBox, BrowserTab, css, open_tab, wait }
 import ../reading { give_up, tap_map, window_sizes }
 
@@ -54,9 +55,6 @@ test "the whole figure of a mark at the road's west end, in the south or in a co
 
 // A place along one side of the map's drawing, from one edge to the other.
 type Tenths = Int where 0 <= it <= 10
-type Marks = List<(Tenths, Tenths)> where 1 <= it.size <= 3
-type Width = Int where 320 <= it <= 1920
-type Height = Int where 320 <= it <= 1200
 
 // Whether each figure is in view, and just over its own cross, which is in view too.
 fn shows_every_score(tab: BrowserTab, width: Int) -> Bool {
@@ -95,18 +93,20 @@ fn mark_and_give_up(marks: [(Tenths, Tenths)], has_list: Bool) -> BrowserTab {
   tab
 }
 
-test "wherever she marks, in any window, each figure is whole and just over its cross" (
-  marks: Marks,
-  has_list: Bool,
-  width: Width,
-  height: Height,
-) {
+// A page takes seconds to open, so this draws its own few cases. shots.tests draws many more.
+test "wherever she marks, in any window, each figure is whole and just over its cross" {
   set_time_limit(120s)
 
-  tab = mark_and_give_up(marks, has_list)
-  tab.resize(width, height)
-  wait(1s)
-  expect shows_every_score(tab, width)
+  seed = each(0..5)
+  var rng = random.new(u64(seed))
+  marks = List.filled_by(1 + seed % 3, _ => (Tenths(rng.below(11)), Tenths(rng.below(11))))
+  tab = mark_and_give_up(marks, has_list: seed % 2 == 1)
+  for _ in 0..4 {
+    (width, height) = (320 + rng.below(1000), 320 + rng.below(700))
+    tab.resize(width, height)
+    wait(1s)
+    expect (width, height, shows_every_score(tab, width)) == (width, height, true)
+  }
 }
 
 test "in any window, marks in all four corners and a long list leave every figure whole" {

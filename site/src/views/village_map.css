@@ -23,8 +23,11 @@ figure {
   fill: none;
   stroke-linecap: round;
   stroke-linejoin: round;
-  cursor: crosshair;
 }
+
+/* A browser gives a tap to the nearest thing that responds, so without :hover a tap in the sheet's
+   corner would go to Pause. */
+.sheet:hover { cursor: crosshair }
 
 figcaption {
   padding: 0 0.8rem 0.6rem;

@@ -54,7 +54,7 @@ test "a pencil mark can be moved until she walks on, and is judged at the end" {
 
   // She was at (160.9, 87.3), and the church is at (15.8, 24.9).
   expect tab.texts(css(".miss"))[0] == "158 m off"
-  tie = points_of(tab, ".line + .miss polyline")
+  tie = points_of(tab, ".line + .tie polyline")
   expect tie[0].distance_to(position_of(tab, ".name-church")) < 2.0
   expect tie[1] == position_of(tab, ".start")
 
