@@ -45,3 +45,80 @@ test "a pinch or a slide on the map leaves her fix where it was" {
   give_up(tab)
   expect tab.texts(css(".miss")) == ["0 m off"]
 }
+
+// Whether her newest mark is at this place in the window.
+fn is_marked_at(tab: BrowserTab, spot: Vector) -> Bool {
+  mark = tab.bounding_box(css(".pencil:last-of-type"))
+  at(mark.x + mark.width / 2.0, mark.y + mark.height / 2.0).distance_to(spot) < 1.5
+}
+
+// When a second finger is on the map, as the first lands and lifts.
+table Company    | lands: Int | lifts: Int {
+  throughout     | 0          | 2
+  leaving_first  | 0          | 1
+  only_meanwhile | 1          | 1
+  staying_on     | 1          | 2
+}
+
+// The browser takes over no gesture while Walk is held, so then the page has to tell them apart.
+test "a finger marks the map exactly when it lifts within 10 pixels, and was alone there" {
+  set_time_limit(120s)
+
+  tab = with_a_fix_on_a_phone()
+  tab.set_frame_rate(1)
+  if each(false, true) { tab.finger_down("Walk", 20.0, 20.0, finger: 3) }
+  var spot = at(40.0, 150.0)
+  for (slip, marks) in [
+    (at(0.0, 0.0), true), (at(3.0, 0.0), true), (at(0.0, 11.0), false), (at(-6.0, 7.0), true),
+    (at(8.0, -8.0), false), (at(40.0, 0.0), false), (at(10.0, 0.0), true),
+  ] {
+    spot.x += 30.0
+    before = position_of(tab, ".pencil:last-of-type")
+    land(tab, 1, spot)
+    if slip != Vector {} { slide(tab, 1, spot + slip) }
+    expect position_of(tab, ".pencil:last-of-type") == before
+    tab.finger_up()
+    expect (slip, is_marked_at(tab, spot)) == (slip, marks)
+    expect marks or position_of(tab, ".pencil:last-of-type") == before
+  }
+
+  caption = tab.bounding_box(css("figcaption"))
+  for company in Company.all {
+    for other in [at(300.0, 250.0), at(200.0, caption.y + 15.0)] {
+      spot.x -= 25.0
+      before = position_of(tab, ".pencil:last-of-type")
+      for moment in 0..3 {
+        if company.lands == moment { land(tab, 2, other) }
+        if company.lifts == moment { tab.finger_up(finger: 2) }
+        if moment == 0 { land(tab, 1, spot) }
+        if moment == 1 { tab.finger_up() }
+      }
+
+      expect (company, position_of(tab, ".pencil:last-of-type")) == (company, before)
+
+      // Nothing is left over to spoil her next tap.
+      land(tab, 1, spot)
+      tab.finger_up()
+      expect is_marked_at(tab, spot)
+    }
+  }
+}
+
+test "a touch that's interrupted, paused or on the caption marks nothing, and the next tap does" {
+  set_time_limit(120s)
+
+  tab = with_a_fix_on_a_phone()
+  (fix, spot) = (position_of(tab, ".pencil"), at(100.0, 150.0))
+  land(tab, 1, spot)
+  tab.cancel_touch()
+  tab.tap(css("figcaption"))
+  land(tab, 1, spot)
+  tab.press("escape")
+  tab.finger_up()
+  expect position_of(tab, ".pencil") == fix
+  tab.press("escape")
+  wait(1s)
+  land(tab, 1, spot)
+  tab.finger_up()
+  expect is_marked_at(tab, spot)
+}
