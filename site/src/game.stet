@@ -88,6 +88,7 @@ pub fn turn(angle: F64) {
 }
 
 pub fn guess(mark: Vector) {
+  if @phase != :walking { return }
   truth = @journey.traveler.position
   add_guess(edit @pencil_marks, Guess { mark, walked: @journey.meters, truth })
 }

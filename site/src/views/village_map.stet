@@ -3,6 +3,7 @@ import math { tau }
 import widgets/shortcuts { Command }
 import ../game
 import ../world/chart { Line }
+import ../world/fingers { Fingers }
 import ../world/sketch { compass_name, to_map }
 import ../world/vector { Vector, at, toward }
 import ../world/village { Place, Village, half_height, half_width }
@@ -28,19 +29,40 @@ pub fn press_key(event: KeyEvent) {
   game.guess(at(mark.x.clamp(-width / 2.0, width / 2.0), mark.y.clamp(-height / 2.0, height / 2.0)))
 }
 
-fn pencil_in(event: PointerEvent) {
-  if event.button != 0 { return }
-  game.guess(at((event.x / event.width - 0.5) * width, (event.y / event.height - 0.5) * height))
+// The spot is in pixels from the corner of the paper, which has the sheet and then its caption.
+fn pencil_in(spot: Vector, paper_width: F64) {
+  mark = spot * (width / paper_width) - at(width, height) / 2.0
+  if mark.y <= height / 2.0 { game.guess(mark) }
 }
 
+// A finger may be starting a pinch, so it marks only as it lifts. The empty handler makes the paper
+// hear that wherever it happens.
 pub view VillageMap() {
-  <figure>
+  var fingers = Fingers()
+
+  fn press(event: PointerEvent) {
+    if event.touch {
+      @fingers.land(event.id, at(event.x, event.y))
+    } else if event.button == 0 {
+      pencil_in(at(event.x, event.y), event.width)
+    }
+  }
+
+  fn lift(event: PointerEvent) {
+    if @fingers.lift(event.id, at(event.x, event.y)) is some(spot) { pencil_in(spot, event.width) }
+  }
+
+  <figure
+    on.pointerdown={press(event)}
+    on.pointermove={}
+    on.pointerup={lift(event)}
+    on.pointercancel={@fingers.forget(event.id)}
+  >
     <svg
       class="sheet"
       viewBox="{-width / 2.0} {-height / 2.0} {width} {height}"
       role="group"
       aria-label="Village map"
-      on.pointerdown={pencil_in(event)}
     >
       <Mountains/>
       <Plan village={game.valley.village}/>
