@@ -1,5 +1,6 @@
 // Bells in the Whiteout: cross a snowbound valley by ear.
 import ./controls
+import ./double_press
 import ./game
 import ./headphones { Device, RealDevice, Untapped, Wiretap }
 import ./views/bearings
@@ -25,7 +26,7 @@ fn press_key(event: KeyEvent) {
 }
 
 view Page() {
-  <main class="light" on.keydown={press_key(event)} on.keyup={controls.release_key(event)}>
+  <main class="light" on.mount={double_press.watch()} on.keydown={press_key(event)} on.keyup={controls.release_key(event)}>
     <Landscape/>
     match game.phase {
       :title => <Title/>
