@@ -1,6 +1,7 @@
 // What the ending says and shows, when Set out from here wouldn't start where she stands.
+import random
 import test_tabs { BrowserTab, css, open_tab, wait }
-import ../reading { give_up, position_of }
+import ../reading { give_up, points_of, position_of }
 
 with test_tabs
 
@@ -8,15 +9,19 @@ const button = "Set out from here"
 
 fn from_the_inn(tab: BrowserTab) -> Text { tab.texts(css("dd"))[3] }
 
+fn hold(tab: BrowserTab, key: Str, time: Duration) {
+  tab.key_down(key)
+  wait(time)
+  tab.key_up(key)
+}
+
 // In so tall a window, the valley is drawn the same size whatever the summary holds.
 fn give_up_after(valley: Int, time: Duration) -> BrowserTab {
   tab = open_tab("/?valley={valley}")
   tab.set_frame_rate(1)
   tab.resize(700, 1000)
   tab.click("Set out")
-  tab.key_down("up")
-  wait(time)
-  tab.key_up("up")
+  hold(tab, "up", time)
   give_up(tab)
   tab
 }
@@ -34,4 +39,29 @@ test "in valley 682 the ending says and shows where she'd be put back, and she s
   give_up(tab)
   expect position_of(tab, ".start") == spot and from_the_inn(tab) == "180 m"
   expect tab.count(css(".summary p, .new-start")) == 0
+}
+
+// In each of these valleys, the first walk ends where another can't begin.
+test "walk after walk, she starts where she stood unless the ending said and showed otherwise" {
+  set_time_limit(120s)
+
+  (valley, seconds) = each((3, 14s), (682, 70s))
+  var rng = random.new(u64(valley)), moves = 0
+  tab = give_up_after(valley, seconds)
+  for _ in 0..5 {
+    is_warned = tab.count(css(".summary p")) == 1
+    expect is_warned == (tab.count(css(".new-start")) == 1)
+    (stood, track) = (position_of(tab, ".finish"), points_of(tab, ".track.line"))
+    promised = if is_warned { position_of(tab, ".new-start") } else { stood }
+    expect track.has(promised) and is_warned == (promised != stood)
+    if is_warned { moves += 1 }
+    tab.click(button)
+    tab.set_frame_rate(1)
+    hold(tab, "right", 1s * rng.below(4))
+    hold(tab, "up", 1s * rng.below(15))
+    give_up(tab)
+    expect position_of(tab, ".start") == promised
+  }
+
+  expect 0 < moves < 5
 }
