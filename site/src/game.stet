@@ -6,7 +6,7 @@ import ./world/fix { describe, try_for_fix }
 import ./world/guesses { Guess, add_guess }
 import ./world/hearing { Listener }
 import ./world/journey { Journey }
-import ./world/outset { next_start }
+import ./world/outset { next_start, setback_of }
 import ./world/sketch { to_map }
 import ./world/valley { Number, Valley, last_number }
 import ./world/vector { Vector }
@@ -34,6 +34,7 @@ pub var reports: List<Text> = []
 
 // These know where she really stood, so they're only for the ending.
 pub var bearings: List<Bearing> = []
+pub live setback = if @phase == :ended { setback_of(@valley, @journey) } else { none }
 
 // The seconds spent on the title, or since the walk ended.
 pub var lingered = 0.0

@@ -1,3 +1,4 @@
+/* It always leaves a fifth of the window for the valley and her marks. */
 .summary {
   position: absolute;
   inset: auto 1rem 1rem;
@@ -7,8 +8,10 @@
   align-items: center;
   justify-content: center;
   width: fit-content;
+  max-height: calc(79% - 1rem);
   margin-inline: auto;
   padding: 1rem 1.6rem;
+  overflow-y: auto;
   border-radius: 1rem;
   background: white;
   box-shadow: 0 8px 30px rgb(70 85 140 / 0.22);
@@ -22,8 +25,10 @@ dt { color: var(--faint-ink); font-size: 0.82rem; font-style: italic; font-weigh
 dd { font-size: 1.25rem }
 .row { justify-content: center }
 
-/* It has a row to itself, and doesn't make the summary any wider. */
-details { flex: 100%; contain: inline-size; margin: 0; padding: 0; border: none }
+/* Each has a row to itself, and doesn't make the summary any wider. */
+p, details { flex: 100%; contain: inline-size }
+p { font-size: 0.92rem; line-height: 1.2; text-align: center; text-wrap: balance }
+details { margin: 0; padding: 0; border: none }
 details::details-content { transition: none }
 summary { width: fit-content; margin: 0 auto; padding: 0; font-weight: 400; cursor: pointer }
 
@@ -39,12 +44,15 @@ ol {
 
 li { margin: 0 }
 
+/* The warning takes its room from the list. */
+p + details ol { max-height: max(22vh - 3lh, 2.5lh) }
+
 @media (orientation: portrait) {
   h1, dl { width: 100%; text-align: center }
 }
 
 @media (max-width: 480px) and (max-height: 700px) {
-  .summary:has(details) { gap: 0.3rem; padding: 0.5rem 0.8rem }
+  .summary:has(p, details) { gap: 0.3rem; padding: 0.5rem 0.8rem }
 }
 
 @media (max-width: 480px) and (max-height: 560px) {

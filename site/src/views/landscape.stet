@@ -12,11 +12,17 @@ pub var screen = window_size()
 // How many pixels at the foot of the window the view from above has to keep clear of.
 var covered = 0.0
 
-pub live overlook = shots.overlook(@screen, @covered, game.pencil_marks.map(guess => guess.place()))
+pub live overlook = shots.overlook(@screen, @covered, marked_places())
 
 live scenery = Scenery(game.valley.village, game.number)
 
 pub fn keep_above(top: F64) { @covered = @screen.y - top }
+
+fn marked_places() -> List<Vector> {
+  var places = game.pencil_marks.map(guess => guess.place())
+  if game.setback is some(setback) { places.push(setback.spot) }
+  places
+}
 
 fn window_size() -> Vector {
   (width, height) = Window.size()

@@ -1,7 +1,7 @@
 // What the ending says and shows, when Set out from here wouldn't start where she stands.
 import random
-import test_tabs { BrowserTab, css, open_tab, wait }
-import ../reading { give_up, points_of, position_of }
+import test_tabs { BrowserTab, css, open_blank_tab, open_tab, wait }
+import ../reading { give_up, points_of, position_of, turn_to, window_sizes }
 
 with test_tabs
 
@@ -64,4 +64,66 @@ test "walk after walk, she starts where she stood unless the ending said and sho
   }
 
   expect 0 < moves < 5
+}
+
+test "where a sleigh starts, she's told that it would be in the way, before the button can be pressed" {
+  set_time_limit(120s)
+
+  tab = open_tab("/?valley=3")
+  tab.set_frame_rate(1)
+  tab.click("Set out")
+  hold(tab, "up", 14s)
+  tab.click("Pause")
+  tab.click("Give up and see where I am")
+  expect tab.is_disabled(button)
+  expect tab.attribute(button, "aria-describedby") == "setback"
+  expect tab.texts(css("#setback"))
+    == ["Set out from here starts 3 m away, back along your track: a sleigh would be in the way."]
+}
+
+test "near the inn, the warning, the buttons, the spot and a figure are all in view in any window" {
+  set_time_limit(240s)
+
+  // The wind is behind her, so it doesn't turn her. The bearings make a list that has to scroll.
+  tab = open_blank_tab()
+  if each(false, true) { tab.add_touch_screen() }
+  tab.visit("/?valley=1")
+  tab.click("Set out")
+  tab.click("See the sounds")
+  turn_to(tab, 270.5)
+  tab.set_frame_rate(1)
+  tab.press("i")
+  for _ in 0..13 {
+    tab.press("1")
+    hold(tab, "up", 8s)
+  }
+
+  give_up(tab)
+  tab.set_frame_rate(1)
+  expect from_the_inn(tab) == "58 m"
+  expect tab.texts(css(".summary p"))
+    == ["Set out from here starts 42 m away, back along your track: the inn is too near."]
+  tab.click(css("summary"))
+  var spoiled_in = List<(Int, Int)>()
+  for (width, height) in window_sizes() {
+    tab.resize(width, height)
+    wait(1s)
+    summary = tab.bounding_box(css(".summary"))
+    (inside, above) = (
+      tab.bounding_boxes(css(".summary :is(p, button)")),
+      tab.bounding_boxes(css(".new-start, .miss")),
+    )
+    expect (inside.size, above.size) == (4, 2)
+    is_clear = (inside + above).all(
+      box => box.x >= 0.0 and box.x + box.width <= F64(width) and box.y >= 0.0
+    )
+      and inside.all(
+        box => box.y + box.height <= F64(height) and inside.count(other => other.overlaps(box)) == 1
+      )
+      and above.all(box => box.y + box.height <= summary.y)
+      and summary.y > 0.2 * F64(height)
+    if not is_clear { spoiled_in.push((width, height)) }
+  }
+
+  expect spoiled_in == []
 }

@@ -39,6 +39,7 @@ test "case 1: the second ending starts where the first walk ended, and has nothi
   finish = position_of(tab, ".finish")
   expect finish.distance_to(position_of(tab, ".start")) > 20.0
   expect figures(tab) == ["Time 0:14", "Walked 40 m", "By road 0 m", "From the inn 353 m"]
+  expect tab.count(css(".summary p, .new-start")) == 0
   tab.click(button)
   expect tab.is_visible("Valley 1")
   give_up(tab)
@@ -98,7 +99,10 @@ test "case 3: she sets out from a road, and her first steps are on packed snow" 
 test "case 4: 60 meters from the inn is too near, so she starts where her track was 100 from it" {
   set_time_limit(120s)
 
+  // In so tall a window, the valley is drawn the same size whatever the summary holds.
   tab = give_up_near_the_inn()
+  tab.resize(700, 1000)
+  wait(1s)
   track = points_of(tab, ".track.line")
   tab.click(button)
   give_up(tab)
@@ -116,8 +120,9 @@ test "case 5: the crow flies from the new start, and at the inn she can only try
   expect becomes_true(40s, () => tab.is_visible("You reach the inn"))
   tab.key_up("up")
   expect tab.texts(css("dt"))[3] == "As the crow flies" and figure(tab, 3).is_near(86.0, 1.0)
-  wait(2s)
+  wait(8s)
   expect tab.texts(css(".summary button")) == ["Next valley", "Try again"]
+  expect tab.count(css(".finish")) == 1 and tab.count(css(".summary p, .new-start")) == 0
   tab.click("Try again")
   give_up(tab)
   expect 100.0 <= figure(tab, 3) <= 102.0

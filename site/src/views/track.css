@@ -24,6 +24,10 @@ text {
 .start, .name-inn { color: var(--scarf); font-weight: 700 }
 .start circle { fill: white; stroke: var(--scarf); stroke-width: 2.5 }
 
+/* It's hollow and larger than the dots, since it can be on top of either. */
+.new-start { color: #17643c; font-size: 0.85em; font-weight: 700 }
+.new-start path { fill: none; stroke: currentColor; stroke-width: 2.5; stroke-linejoin: round }
+
 .finish {
   fill: var(--scarf);
   stroke: white;

@@ -20,8 +20,8 @@ pub view Track() {
   track = game.journey.track().map(point => pixel(point))
   line = polyline(track)
 
-  // A first fix is usually right at the start, and has its own label above it.
-  start_label = if game.bearings.is_empty() { "-0.8em" } else { "1.4em" }
+  // A first fix is usually right at the start, and has its own label above it. So may the new start.
+  start_label = if game.bearings.is_empty() and game.setback is none { "-0.8em" } else { "1.4em" }
 
   <svg class="layer" role="img" aria-label="Your track across the valley">
     for i, bearing in game.bearings key i { <Sighting bearing={bearing} number={i + 1}/> }
@@ -36,6 +36,12 @@ pub view Track() {
     for i, guess in game.pencil_marks key i { <Tie guess={guess}/> }
     <Pin class="start" spot={track[0]}><circle r="5"/><text y={start_label}>"Start"</text></Pin>
     <Pin class="finish" spot={track[track.size - 1]}><circle r="5"/></Pin>
+    if game.setback is some(setback) {
+      <Pin class="new-start" spot={pixel(setback.spot)}>
+        <path d="M0-8 8 0 0 8-8 0Z"/>
+        <text y="-13">"New start"</text>
+      </Pin>
+    }
     // These come last, since a figure that had a digit covered would read as a smaller one.
     for i, guess in game.pencil_marks key i { <Miss guess={guess}/> }
   </svg>

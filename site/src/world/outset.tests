@@ -133,3 +133,27 @@ test "a walk can begin at every valley's usual start, and none of those has move
   expect valleys.sum(valley => valley.start.position.y).is_near(-2444.492517, 1e-6)
   expect valleys.sum(valley => valley.start.heading).is_near(3206.056146, 1e-6)
 }
+
+test "the warning gives the straight way back to the nearest meter, and never 0" {
+  valley = Valley(1)
+  inn = valley.village.inn
+  var journey = walked(valley, inn + at(100.1, 0.0), -pi / 2.0, 0.1)
+  expect setback_of(valley, journey)?.warning()
+    == "Set out from here starts 1 m away, back along your track: the inn is too near."
+
+  // She walks 28 meters in and 28 across, which the wind bends a little.
+  journey.advance(valley, forward, 9.9)
+  journey.turn(pi / 2.0)
+  journey.advance(valley, forward, 10.0)
+  expect setback_of(valley, journey)?.meters.is_near(40.0, 2.0) == true
+  for (meters, shown) in [(41.49, 41), (41.51, 42)] {
+    expect Setback { spot: inn, meters, reason: :sleigh }.warning().contains(" {shown} m away")
+  }
+}
+
+test "where a sleigh starts within 100 meters of the inn, the reason is the inn" {
+  valley = Valley(1)
+  spot = valley.sleighs[2].position(0.0)
+  expect is_in_the_way(valley.sleighs[2], spot, 0.0)
+  expect hindrance_at(valley, spot) == :near_inn
+}
