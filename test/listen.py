@@ -276,12 +276,18 @@ def first_visit(program, audio_delay=0):
             browser.close()
 
 
-def main():
+def find_chromium():
+    """Ends the script as skipped if there's none."""
     program = os.environ.get("CHROME_PATH") or shutil.which("chromium")
     if not program:
         with open(os.environ["SKIP_FILE"], "w") as reason:
             reason.write("Chromium isn't installed")
-        return
+        sys.exit()
+    return program
+
+
+def main():
+    program = find_chromium()
     with first_visit(program) as browser:
         play(browser)
     learn_each_bell(program)

@@ -1,0 +1,85 @@
+#!/usr/bin/env python3
+"""Looks at the built page in Chromium, for what a page test can't set or see."""
+import sys
+
+sys.dont_write_bytecode = True
+from listen import eventually, find_chromium, first_visit
+
+# This lists the shapes that are too faint, by WCAG's measure: 4.5 to 1 for words, and 3 for the rest.
+FAINT = """selector => {
+  const pen = new OffscreenCanvas(1, 1).getContext("2d", { willReadFrequently: true });
+  const paintOver = (under, color, opacity = 1) => {
+    for (const [style, alpha] of [[`rgb(${under})`, 1], [color, opacity]]) {
+      Object.assign(pen, { fillStyle: style, globalAlpha: alpha }).fillRect(0, 0, 1, 1);
+    }
+    return [...pen.getImageData(0, 0, 1, 1).data.slice(0, 3)];
+  };
+  const linear = part => part <= 10 ? part / 3294 : ((part / 255 + 0.055) / 1.055) ** 2.4;
+  const light = ([r, g, b]) => 0.2126 * linear(r) + 0.7152 * linear(g) + 0.0722 * linear(b) + 0.05;
+  const contrast = (a, b) => Math.max(light(a) / light(b), light(b) / light(a));
+
+  // No theme changes the painted snow, which is behind everything.
+  const behind = element => element.matches("main") ? [234, 239, 249]
+    : paintOver(behind(element.parentElement), getComputedStyle(element).backgroundColor);
+
+  const isLegible = shape => {
+    const { fill, stroke, opacity } = getComputedStyle(shape), ground = behind(shape);
+    const inks = [fill, stroke].filter(ink => ink != "none").map(ink => paintOver(ground, ink, opacity));
+
+    // Words are read against their halo, and an outline against what fills it.
+    const against = inks.length == 2 && fill != stroke ? inks[1] : ground;
+    return contrast(inks[0], against) >= (shape.matches("text, tspan") ? 4.5 : 3);
+  };
+  const shapes = [...document.querySelectorAll(selector)];
+  const name = shape => `${shape.closest("[class]").classList[0]} ${shape.tagName}`;
+  return shapes.length ? [...new Set(shapes.filter(shape => !isLegible(shape)).map(name))] : ["nothing"];
+}"""
+
+
+def press_key(browser, key):
+    for kind in ["keyDown", "keyUp"]:
+        browser.call("Input.dispatchKeyEvent", type=kind, key=key, code=f"Digit{key}")
+
+
+def wait_for(browser, selector):
+    is_there = f"!!document.querySelector({selector!r})"
+    eventually(f"the page has {selector}", lambda: browser.run(is_there), seconds=60)
+
+
+def faint_shapes(browser, theme):
+    """Plays a walk in forced colors, and gives whatever couldn't be made out."""
+    features = {"forced-colors": "active", "prefers-color-scheme": theme}
+    browser.call("Emulation.setEmulatedMedia",
+                 features=[{"name": name, "value": value} for name, value in features.items()])
+    browser.call("Emulation.setDeviceMetricsOverride",
+                 width=1280, height=800, deviceScaleFactor=1, mobile=False)
+
+    def look_at(selector):
+        browser.run("document.getAnimations().forEach(each => each.finish())")
+        return browser.run(f"({FAINT})({selector!r})")
+
+    browser.click("Set out")
+    wait_for(browser, ".sheet")
+    press_key(browser, "1")
+    browser.drag(150, 150, y=600)
+    wait_for(browser, ".pencil")
+    faint = look_at(".sheet :is(text, tspan, .bearing, .pencil)")
+    browser.click("Pause")
+    browser.click("Give up")
+    wait_for(browser, ".miss")
+    return faint + look_at(".name text, .miss *")
+
+
+def main():
+    program = find_chromium()
+    faults = []
+    for theme in ["dark", "light"]:
+        with first_visit(program) as browser:
+            if faint := faint_shapes(browser, theme):
+                faults.append(f"too faint in {theme} forced colors: {', '.join(faint)}")
+    if faults:
+        sys.exit("failed: " + "; ".join(faults))
+
+
+if __name__ == "__main__":
+    main()
