@@ -261,8 +261,8 @@ class QuietHandler(http.server.SimpleHTTPRequestHandler):
 
 
 @contextlib.contextmanager
-def first_visit(program, audio_delay=0):
-    """A new browser at the first valley. The audio thread's script takes so many seconds to come."""
+def first_visit(program, audio_delay=0, valley=1):
+    """A new browser at a valley. The audio thread's script takes so many seconds to come."""
     handler = functools.partial(QuietHandler, directory=os.environ["SITE"])
     server = http.server.ThreadingHTTPServer(("127.0.0.1", 0), handler)
     server.audio_delay = audio_delay
@@ -270,7 +270,8 @@ def first_visit(program, audio_delay=0):
     with tempfile.TemporaryDirectory(ignore_cleanup_errors=True) as profile:
         browser = Browser(program, profile)
         try:
-            browser.call("Page.navigate", url=f"http://127.0.0.1:{server.server_port}/?valley=1")
+            address = f"http://127.0.0.1:{server.server_port}/?valley={valley}"
+            browser.call("Page.navigate", url=address)
             yield browser
         finally:
             browser.close()

@@ -35,10 +35,25 @@ FAINT = """selector => {
   return shapes.length ? [...new Set(shapes.filter(shape => !isLegible(shape)).map(name))] : ["nothing"];
 }"""
 
+# This stops the valley's clock, which then moves only by `pass`.
+CLOCK = """{
+  const onFrame = requestAnimationFrame.bind(window);
+  let now = performance.now();
+  window.requestAnimationFrame = draw => onFrame(() => draw(now));
+  window.pass = async seconds => {
+    for (let second = 0; second < seconds; second++) {
+      now += 1000;
+      await new Promise(done => onFrame(() => onFrame(done)));
+    }
+  };
+  pass(1);
+}"""
 
-def press_key(browser, key):
-    for kind in ["keyDown", "keyUp"]:
-        browser.call("Input.dispatchKeyEvent", type=kind, key=key, code=f"Digit{key}")
+
+def hold_key(browser, key, code, seconds=0):
+    browser.call("Input.dispatchKeyEvent", type="keyDown", key=key, code=code)
+    browser.run(f"pass({seconds})")
+    browser.call("Input.dispatchKeyEvent", type="keyUp", key=key, code=code)
 
 
 def wait_for(browser, selector):
@@ -58,23 +73,33 @@ def faint_shapes(browser, theme):
         browser.run("document.getAnimations().forEach(each => each.finish())")
         return browser.run(f"({FAINT})({selector!r})")
 
+    browser.button("Set out")
+    browser.run(CLOCK)
     browser.click("Set out")
     wait_for(browser, ".sheet")
-    press_key(browser, "1")
-    browser.drag(150, 150, y=600)
-    wait_for(browser, ".pencil")
-    faint = look_at(".sheet :is(text, tspan, .bearing, .pencil)")
+
+    # She takes a bearing and marks the map at each end of a walk that she'd be put back along.
+    for key, seconds in [("1", 60), ("3", 0)]:
+        hold_key(browser, key, f"Digit{key}")
+        browser.drag(150, 150, y=600 + seconds)
+        hold_key(browser, "ArrowUp", "ArrowUp", seconds)
+    wait_for(browser, ".stale + .bearing + .pencil + .pencil")
+
+    # A road's middle and the track's halo are the ground that their lines are seen against.
+    shapes = ":is(text, tspan, path, polyline, circle):not(.road, .halo)"
+    faint = look_at(f".sheet {shapes}")
     browser.click("Pause")
     browser.click("Give up")
-    wait_for(browser, ".miss")
-    return faint + look_at(".name text, .miss *")
+    browser.run("pass(8)")
+    wait_for(browser, ".sighting ~ .new-start ~ .miss")
+    return faint + look_at(f".ending {shapes}")
 
 
 def main():
     program = find_chromium()
     faults = []
     for theme in ["dark", "light"]:
-        with first_visit(program) as browser:
+        with first_visit(program, valley=682) as browser:
             if faint := faint_shapes(browser, theme):
                 faults.append(f"too faint in {theme} forced colors: {', '.join(faint)}")
     if faults:
