@@ -65,3 +65,7 @@ p + details ol { max-height: max(22vh - 3lh, 2.5lh) }
   dl { column-gap: 0.7rem }
   dt { font-size: 0.7rem }
 }
+
+@media (forced-colors: active) {
+  .summary { outline: 1px solid }
+}

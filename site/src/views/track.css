@@ -1,4 +1,10 @@
-svg { font-size: clamp(11px, 1.9vmin, 17px); animation: appear 0.6s }
+/* No theme recolors the painted snow, so what's drawn over it keeps its own dark inks. */
+svg {
+  forced-color-adjust: none;
+  color: var(--ink);
+  font-size: clamp(11px, 1.9vmin, 17px);
+  animation: appear 0.6s;
+}
 
 text {
   fill: currentColor;

@@ -62,6 +62,18 @@ tspan { font-size: 18px; font-style: italic; font-weight: 400 }
 .place text { font-weight: 600 }
 .place-inn { color: var(--scarf) }
 
+/* A theme recolors the paper and the words, but no fill or stroke. Her own pencil stands out in the
+   color of its links, and a stale line is told by its dashes alone. */
+@media (forced-colors: active) {
+  figure { --paper: Canvas; outline: 1px solid }
+  .mountain, .verge, .cottage, .wind { stroke: currentColor }
+  .road { stroke: var(--paper) }
+  .place-inn { color: inherit }
+  .place :global(.emblem) { fill: var(--paper); stroke: currentColor }
+  .bearing, .pencil, .pencil:last-of-type { stroke: LinkText }
+  .stale { opacity: 1 }
+}
+
 @media (hover: none) {
   .by-keys { display: none }
 }
