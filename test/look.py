@@ -95,8 +95,28 @@ def faint_shapes(browser, theme):
     return faint + look_at(f".ending {shapes}")
 
 
+def pinch(browser):
+    """Spreads two fingers on a phone's map."""
+    browser.call("Emulation.setDeviceMetricsOverride",
+                 width=390, height=844, deviceScaleFactor=1, mobile=True)
+    browser.call("Emulation.setTouchEmulationEnabled", enabled=True, maxTouchPoints=2)
+    browser.click("Set out")
+    wait_for(browser, ".sheet")
+    browser.run("new Promise(done => requestAnimationFrame(() => requestAnimationFrame(done)))")
+    for reach in range(30, 100, 5):
+        fingers = [{"id": side + 1, "x": 190 + side * reach, "y": 200} for side in [-1, 1]]
+        kind = "touchStart" if reach == 30 else "touchMove"
+        browser.call("Input.dispatchTouchEvent", type=kind, touchPoints=fingers)
+    browser.call("Input.dispatchTouchEvent", type="touchEnd", touchPoints=[])
+    eventually("a pinch enlarges the map", lambda: browser.run("visualViewport.scale > 1.5"))
+    if browser.run("!!document.querySelector('.pencil')"):
+        sys.exit("failed: a pinch marked the map")
+
+
 def main():
     program = find_chromium()
+    with first_visit(program) as browser:
+        pinch(browser)
     faults = []
     for theme in ["dark", "light"]:
         with first_visit(program, valley=682) as browser:

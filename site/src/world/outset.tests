@@ -65,6 +65,7 @@ test "she doesn't set out from under a horse, though its sleigh was long gone wh
   journey = walked(valley, spot - toward(across) * 20.0, across, 6.7)
   expect journey.traveler.position.distance_to(spot) < 1.0
   expect 2.5 <= next_start(valley, journey).position.distance_to(spot) < 4.5
+  expect setback_of(valley, journey)?.reason == :sleigh
 }
 
 test "a sleigh keeps her from 2.5 meters to each side of it, from 16 ahead to 6 behind" {
