@@ -26,7 +26,12 @@ fn press_key(event: KeyEvent) {
 }
 
 view Page() {
-  <main class="light" on.mount={double_press.watch()} on.keydown={press_key(event)} on.keyup={controls.release_key(event)}>
+  <main
+    class="light"
+    on.mount={double_press.watch()}
+    on.keydown={press_key(event)}
+    on.keyup={controls.release_key(event)}
+  >
     <Landscape/>
     match game.phase {
       :title => <Title/>

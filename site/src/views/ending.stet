@@ -34,7 +34,11 @@ pub view Ending() {
         </button>
         <button disabled={@is_too_soon} on.click={game.try_again()}>"Try again"</button>
         if not game.journey.has_arrived {
-          <button disabled={@is_too_soon} aria-describedby={if game.setback is none { none } else { "setback" }} on.click={game.set_out_from_here()}>
+          <button
+            disabled={@is_too_soon}
+            aria-describedby={if game.setback is none { none } else { "setback" }}
+            on.click={game.set_out_from_here()}
+          >
             "Set out from here"
           </button>
         }

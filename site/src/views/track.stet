@@ -20,7 +20,7 @@ pub view Track() {
   track = game.journey.track().map(point => pixel(point))
   line = polyline(track)
 
-  // A first fix is usually right at the start, and has its own label above it. So may the new start.
+  // A first fix or the new start is often right at the start, and has its own label above it.
   start_label = if game.bearings.is_empty() and game.setback is none { "-0.8em" } else { "1.4em" }
 
   <svg class="layer" role="img" aria-label="Your track across the valley">
