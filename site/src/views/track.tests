@@ -109,6 +109,15 @@ test "wherever she marks, in any window, each figure is whole and just over its 
   }
 }
 
+test "in a tall, narrow window, a mark low in the east has its whole figure" {
+  set_time_limit(120s)
+
+  tab = mark_and_give_up([(9, 10)], has_list: false)
+  tab.resize(324, 1200)
+  wait(1s)
+  expect shows_every_score(tab, 324)
+}
+
 test "in any window, marks in all four corners and a long list leave every figure whole" {
   set_time_limit(120s)
 
