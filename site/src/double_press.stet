@@ -1,5 +1,6 @@
 // A press that starts or resumes a walk leaves the map or a landmark's button under the pointer.
 // This stops the second half of a double press before any of the walk's controls can hear it.
+// Stet has its own guard against that, but it doesn't stop what acts as soon as it's pressed.
 import browser
 import ./game
 import ./world/vector { Vector, at }
