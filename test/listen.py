@@ -4,17 +4,12 @@
 Page tests never run the audio thread, so this is what shows that the game is wired to the mixer.
 """
 import concurrent.futures
-import contextlib
 import functools
-import http.server
-import json
-import os
-import shutil
-import subprocess
 import sys
-import tempfile
-import threading
 import time
+
+sys.dont_write_bytecode = True
+from chromium import QuietHandler, eventually, first_visit
 
 LEFT, RIGHT = 0, 1
 
@@ -72,6 +67,7 @@ window.decibels = (side, hertz) => {
 """
 
 # This gives one pitch's level in each 50 ms. It's on the audio thread, so it misses no sample.
+LEVELS_PER_SECOND = 20
 METER = b"""
 registerProcessor("meter", class extends AudioWorkletProcessor {
   count = 0; x = 0; y = 0;
@@ -93,105 +89,73 @@ registerProcessor("meter", class extends AudioWorkletProcessor {
 """
 
 
-class Browser:
-    """One tab of a headless Chromium, driven through its debugging pipe."""
+class MeterHandler(QuietHandler):
+    """Also serves the meter, and holds back the audio thread's script for so many seconds."""
 
-    def __init__(self, program, profile):
-        flags = ["--headless", "--no-sandbox", "--remote-debugging-pipe", "--window-size=800,600"]
-        self.process = subprocess.Popen(
-            ["sh", "-c", 'exec "$@" 3<&0 4>&1 >/dev/null 2>&1', "sh", program, *flags,
-             "--disable-background-networking", f"--user-data-dir={profile}"],
-            stdin=subprocess.PIPE, stdout=subprocess.PIPE)
-        self.calls, self.session = 0, {}
-        target = self.call("Target.createTarget", url="about:blank")
-        self.session = self.call("Target.attachToTarget", flatten=True, **target)
-        self.call("Page.enable")
-        self.call("Page.addScriptToEvaluateOnNewDocument", source="{" + TAP + "}")
+    def __init__(self, *request, audio_delay, **options):
+        self.audio_delay = audio_delay
+        super().__init__(*request, **options)
 
-    def call(self, method, **params):
-        self.calls += 1
-        message = {"id": self.calls, "method": method, "params": params, **self.session}
-        self.process.stdin.write(json.dumps(message).encode() + b"\0")
-        self.process.stdin.flush()
-        while (reply := self.receive()).get("id") != self.calls:
-            pass
-        return reply["result"]
-
-    def receive(self):
-        reply = bytearray()
-        while (byte := self.process.stdout.read(1)) != b"\0":
-            if not byte:
-                sys.exit("Chromium has gone")
-            reply += byte
-        return json.loads(reply)
-
-    def run(self, script):
-        reply = self.call("Runtime.evaluate", expression=script, userGesture=True,
-                          returnByValue=True, awaitPromise=True)
-        return reply["result"].get("value")
-
-    def button(self, label):
-        buttons = "[...document.querySelectorAll('button')]"
-        button = f"{buttons}.find(each => each.innerText.includes({label!r}))"
-        eventually(f"there's a button for {label}", lambda: self.run(f"!!{button}"))
-        return button
-
-    def click(self, label):
-        self.run(f"{self.button(label)}.click()")
-
-    def drag(self, start, end, y):
-        for kind, x in [("mouseMoved", start), ("mousePressed", start),
-                        ("mouseMoved", end), ("mouseReleased", end)]:
-            self.call("Input.dispatchMouseEvent", type=kind, x=x, y=y, button="left")
-
-    def hears(self, condition):
-        return lambda: condition(*self.run("[loudness(0), loudness(1)]"))
-
-    def hears_tone(self, hertz, side):
-        """The tone stands well above the wind, and is half as loud again in one ear."""
-        near, far = self.run(f"[decibels({side}, {hertz}), decibels({1 - side}, {hertz})]")
-        return near > -68 and near > far + 3.5
-
-    def peals(self):
-        """How many strokes the meter got before each rest of 2.5 seconds. A pause isn't a rest."""
-        counts, strokes, quiet, has_faded = [], 0, 0, True
-        for level in filter(None, self.run("levels")):
-            quiet += 1
-            if has_faded and level > 0.012:
-                strokes, quiet, has_faded = strokes + 1, 0, False
-            has_faded = has_faded or level < 0.006
-            if strokes and quiet == 50:
-                counts.append(strokes)
-                strokes = 0
-        return counts
-
-    def strokes(self):
-        """How many strokes the meter got, from a bell that's by itself."""
-        levels = self.run("levels")
-        loudest, strokes, has_faded = max(levels, default=0), 0, True
-        for level in levels:
-            if has_faded and level > 0.5 * loudest:
-                strokes, has_faded = strokes + 1, False
-            has_faded = has_faded or level < 0.3 * loudest
-        return strokes
-
-    def close(self):
-        self.process.stdin.close()
-        self.process.wait()
+    def do_GET(self):
+        if self.path.startswith("/assets/audio"):
+            time.sleep(self.audio_delay)
+        if self.path != "/meter.js":
+            return super().do_GET()
+        self.send_response(200)
+        self.send_header("Content-Type", "text/javascript")
+        self.end_headers()
+        self.wfile.write(METER)
 
 
-def eventually(what, condition, seconds=30):
-    deadline = time.monotonic() + seconds
-    while not condition():
-        if time.monotonic() > deadline:
-            sys.exit(f"failed: {what}")
-        time.sleep(0.05)
-    print(f"ok: {what}")
+def tapped_visit(audio_delay=0):
+    handler = functools.partial(MeterHandler, audio_delay=audio_delay)
+    return first_visit(before_page=TAP, handler=handler)
+
+
+def hears(browser, condition):
+    return lambda: condition(*browser.run("[loudness(0), loudness(1)]"))
+
+
+def hears_tone(browser, hertz, side):
+    """The tone stands well above the wind, and is half as loud again in one ear."""
+    near, far = browser.run(f"[decibels({side}, {hertz}), decibels({1 - side}, {hertz})]")
+    return near > -68 and near > far + 3.5
+
+
+def find_strokes(levels, loud, faded):
+    """The positions at which the meter's levels turn loud, having faded since they last did."""
+    strokes, has_faded = [], True
+    for position, level in enumerate(levels):
+        if has_faded and level > loud:
+            strokes.append(position)
+            has_faded = False
+        has_faded = has_faded or level < faded
+    return strokes
+
+
+def count_lone_bell(levels):
+    """How many strokes came from a bell that's by itself, however loud it was."""
+    loudest = max(levels, default=0)
+    return len(find_strokes(levels, loud=0.5 * loudest, faded=0.3 * loudest))
+
+
+def count_peals(levels):
+    """How many strokes came before each rest of 2.5 seconds. A pause is silent, and isn't a rest."""
+    levels = [level for level in levels if level > 0]
+    strokes = find_strokes(levels, loud=0.012, faded=0.006)
+    counts, count = [], 0
+    for stroke, following in zip(strokes, strokes[1:] + [len(levels)]):
+        count += 1
+        if following - stroke > 2.5 * LEVELS_PER_SECOND:
+            counts.append(count)
+            count = 0
+    return counts
 
 
 def play(browser):
-    sound = browser.hears(lambda left, right: min(left, right) > 0.003 and left + right > 0.025)
-    silence = browser.hears(lambda left, right: left == right == 0)
+    sound = hears(browser, lambda left, right: min(left, right) > 0.003 and left + right > 0.025)
+    silence = hears(browser, lambda left, right: left == right == 0)
+    peals = lambda: count_peals(browser.run("levels"))
     browser.click("Mill")
     eventually("a lesson is heard", sound)
     eventually("the lesson ends", silence)
@@ -200,98 +164,56 @@ def play(browser):
     eventually("something louder than the wind is heard", sound)
 
     # At the first valley's start, the chapel is near and on her right, and the school on her left.
-    eventually("the chapel is on the right", lambda: browser.hears_tone(CHAPEL, RIGHT))
-    eventually("the school is on the left", lambda: browser.hears_tone(SCHOOL, LEFT))
+    eventually("the chapel is on the right", lambda: hears_tone(browser, CHAPEL, RIGHT))
+    eventually("the school is on the left", lambda: hears_tone(browser, SCHOOL, LEFT))
 
     # The school has just begun, so this pause falls in its peal.
     browser.click("Pause")
     eventually("a pause is silent", silence)
     browser.click("Walk on")
     eventually("the sound comes back", sound)
-    eventually("the school's peal ends", browser.peals)
-    if set(browser.peals()) != {5}:
-        sys.exit(f"failed: the school struck {browser.peals()}, and not five")
+    eventually("the school's peal ends", peals)
+    if set(peals()) != {5}:
+        sys.exit(f"failed: the school struck {peals()}, and not five")
 
     browser.drag(20, 740, y=70)
-    eventually("turning round puts the chapel on the left", lambda: browser.hears_tone(CHAPEL, LEFT))
+    eventually("turning round puts the chapel on the left", lambda: hears_tone(browser, CHAPEL, LEFT))
 
 
-def learn(program, bell, hertz, count, download=0, stall=None):
+def learn(bell, hertz, count, download=0, stall=None):
     """Presses a bell's lesson first, and says what's wrong if it doesn't strike its count."""
-    with first_visit(program, audio_delay=download) as browser:
-        is_playing = lambda: browser.run("!!document.querySelector('[aria-pressed=true]')")
-        browser.button(bell)
+    with tapped_visit(audio_delay=download) as browser:
+        is_playing = lambda: browser.has("[aria-pressed=true]")
+        browser.wait_for_button(bell)
         browser.run(f"void meterLeftEar({hertz})")
         if stall:
             browser.run(f"void stallSound{stall}")
         browser.click(bell)
         eventually(f"{bell}'s lesson begins", is_playing)
         eventually(f"{bell}'s lesson ends", lambda: not is_playing(), seconds=60)
-        if browser.strokes() != count:
-            return f"{bell} struck {browser.strokes()} for {count}, with {download=} and {stall=}"
+        strokes = count_lone_bell(browser.run("levels"))
+        if strokes != count:
+            return f"{bell} struck {strokes} for {count}, with {download=} and {stall=}"
 
 
-def learn_each_bell(program):
+def learn_each_bell():
     """A lesson is a whole peal, whenever the sound is held up. The times are in seconds."""
     with concurrent.futures.ThreadPoolExecutor(2) as pool:
         lessons = [
-            pool.submit(learn, program, "Church", CHURCH, 3, download=3, stall=(1.5, 2)),
-            pool.submit(learn, program, "Chapel", CHAPEL, 2, stall=(0, 4)),
-            pool.submit(learn, program, "School", SCHOOL, 5, download=2),
-            pool.submit(learn, program, "School", SCHOOL, 5, stall=(1.5, 3)),
+            pool.submit(learn, "Church", CHURCH, 3, download=3, stall=(1.5, 2)),
+            pool.submit(learn, "Chapel", CHAPEL, 2, stall=(0, 4)),
+            pool.submit(learn, "School", SCHOOL, 5, download=2),
+            pool.submit(learn, "School", SCHOOL, 5, stall=(1.5, 3)),
         ]
     faults = [lesson.result() for lesson in lessons]
     if any(faults):
         sys.exit("failed: " + "; ".join(filter(None, faults)))
 
 
-class QuietHandler(http.server.SimpleHTTPRequestHandler):
-    def do_GET(self):
-        if self.path.startswith("/assets/audio"):
-            time.sleep(self.server.audio_delay)
-        if self.path != "/meter.js":
-            return super().do_GET()
-        self.send_response(200)
-        self.send_header("Content-Type", "text/javascript")
-        self.end_headers()
-        self.wfile.write(METER)
-
-    def log_message(self, *_):
-        pass
-
-
-@contextlib.contextmanager
-def first_visit(program, audio_delay=0, valley=1):
-    """A new browser at a valley. The audio thread's script takes so many seconds to come."""
-    handler = functools.partial(QuietHandler, directory=os.environ["SITE"])
-    server = http.server.ThreadingHTTPServer(("127.0.0.1", 0), handler)
-    server.audio_delay = audio_delay
-    threading.Thread(target=server.serve_forever, daemon=True).start()
-    with tempfile.TemporaryDirectory(ignore_cleanup_errors=True) as profile:
-        browser = Browser(program, profile)
-        try:
-            address = f"http://127.0.0.1:{server.server_port}/?valley={valley}"
-            browser.call("Page.navigate", url=address)
-            yield browser
-        finally:
-            browser.close()
-
-
-def find_chromium():
-    """Ends the script as skipped if there's none."""
-    program = os.environ.get("CHROME_PATH") or shutil.which("chromium")
-    if not program:
-        with open(os.environ["SKIP_FILE"], "w") as reason:
-            reason.write("Chromium isn't installed")
-        sys.exit()
-    return program
-
-
 def main():
-    program = find_chromium()
-    with first_visit(program) as browser:
+    with tapped_visit() as browser:
         play(browser)
-    learn_each_bell(program)
+    learn_each_bell()
 
 
 if __name__ == "__main__":

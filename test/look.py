@@ -3,7 +3,7 @@
 import sys
 
 sys.dont_write_bytecode = True
-from listen import eventually, find_chromium, first_visit
+from chromium import eventually, first_visit
 
 # This lists the shapes that are too faint, by WCAG's measure: 4.5 to 1 for words, and 3 for the rest.
 FAINT = """selector => {
@@ -35,73 +35,46 @@ FAINT = """selector => {
   return shapes.length ? [...new Set(shapes.filter(shape => !isLegible(shape)).map(name))] : ["nothing"];
 }"""
 
-# This stops the valley's clock, which then moves only by `pass`.
-CLOCK = """{
-  const onFrame = requestAnimationFrame.bind(window);
-  let now = performance.now();
-  window.requestAnimationFrame = draw => onFrame(() => draw(now));
-  window.pass = async seconds => {
-    for (let second = 0; second < seconds; second++) {
-      now += 1000;
-      await new Promise(done => onFrame(() => onFrame(done)));
-    }
-  };
-  pass(1);
-}"""
-
-
-def hold_key(browser, key, code, seconds=0):
-    browser.call("Input.dispatchKeyEvent", type="keyDown", key=key, code=code)
-    browser.run(f"pass({seconds})")
-    browser.call("Input.dispatchKeyEvent", type="keyUp", key=key, code=code)
-
-
-def wait_for(browser, selector):
-    is_there = f"!!document.querySelector({selector!r})"
-    eventually(f"the page has {selector}", lambda: browser.run(is_there), seconds=60)
-
 
 def faint_shapes(browser, theme):
     """Plays a walk in forced colors, and gives whatever couldn't be made out."""
     features = {"forced-colors": "active", "prefers-color-scheme": theme}
     browser.call("Emulation.setEmulatedMedia",
                  features=[{"name": name, "value": value} for name, value in features.items()])
-    browser.call("Emulation.setDeviceMetricsOverride",
-                 width=1280, height=800, deviceScaleFactor=1, mobile=False)
+    browser.resize(1280, 800)
 
     def look_at(selector):
         browser.run("document.getAnimations().forEach(each => each.finish())")
         return browser.run(f"({FAINT})({selector!r})")
 
-    browser.button("Set out")
-    browser.run(CLOCK)
-    browser.click("Set out")
-    wait_for(browser, ".sheet")
-
-    # She takes a bearing and marks the map at each end of a walk that she'd be put back along.
-    for key, seconds in [("1", 60), ("3", 0)]:
-        hold_key(browser, key, f"Digit{key}")
-        browser.drag(150, 150, y=600 + seconds)
-        hold_key(browser, "ArrowUp", "ArrowUp", seconds)
-    wait_for(browser, ".stale + .bearing + .pencil + .pencil")
+    # The first bearing goes stale on the way, and the walk ends where another can't begin. So every
+    # kind of shape is drawn. The clicks are at any two places on the map.
+    browser.set_out_with_a_stopped_clock()
+    browser.press("1")
+    browser.click_at(150, 660)
+    browser.key("keyDown", "ArrowUp")
+    browser.let_pass(60)
+    browser.key("keyUp", "ArrowUp")
+    browser.press("3")
+    browser.click_at(150, 600)
+    browser.wait_for(".stale + .bearing + .pencil + .pencil")
 
     # A road's middle and the track's halo are the ground that their lines are seen against.
     shapes = ":is(text, tspan, path, polyline, circle):not(.road, .halo)"
     faint = look_at(f".sheet {shapes}")
     browser.click("Pause")
     browser.click("Give up")
-    browser.run("pass(8)")
-    wait_for(browser, ".sighting ~ .new-start ~ .miss")
+    browser.let_pass(8)
+    browser.wait_for(".sighting ~ .new-start ~ .miss")
     return faint + look_at(f".ending {shapes}")
 
 
 def pinch(browser):
     """Spreads two fingers on a phone's map."""
-    browser.call("Emulation.setDeviceMetricsOverride",
-                 width=390, height=844, deviceScaleFactor=1, mobile=True)
+    browser.resize(390, 844, is_phone=True)
     browser.call("Emulation.setTouchEmulationEnabled", enabled=True, maxTouchPoints=2)
     browser.click("Set out")
-    wait_for(browser, ".sheet")
+    browser.wait_for(".sheet")
     browser.run("new Promise(done => requestAnimationFrame(() => requestAnimationFrame(done)))")
     for reach in range(30, 100, 5):
         fingers = [{"id": side + 1, "x": 190 + side * reach, "y": 200} for side in [-1, 1]]
@@ -109,17 +82,16 @@ def pinch(browser):
         browser.call("Input.dispatchTouchEvent", type=kind, touchPoints=fingers)
     browser.call("Input.dispatchTouchEvent", type="touchEnd", touchPoints=[])
     eventually("a pinch enlarges the map", lambda: browser.run("visualViewport.scale > 1.5"))
-    if browser.run("!!document.querySelector('.pencil')"):
+    if browser.has(".pencil"):
         sys.exit("failed: a pinch marked the map")
 
 
 def main():
-    program = find_chromium()
-    with first_visit(program) as browser:
+    with first_visit() as browser:
         pinch(browser)
     faults = []
     for theme in ["dark", "light"]:
-        with first_visit(program, valley=682) as browser:
+        with first_visit(valley=682) as browser:
             if faint := faint_shapes(browser, theme):
                 faults.append(f"too faint in {theme} forced colors: {', '.join(faint)}")
     if faults:
