@@ -1,5 +1,6 @@
 import test_tabs { becomes_true, css, open_tab, wait }
-import ./prompt_device { PromptDevice }
+import ./testing/opening { open_title, set_out }
+import ./testing/prompt_device { PromptDevice }
 
 with test_tabs, Device = PromptDevice {}
 
@@ -11,8 +12,7 @@ test "the page opens on a valley under a blue sky" {
 }
 
 test "setting out turns the screen white, and she's in deep snow" {
-  tab = open_tab("/")
-  tab.click("Set out")
+  tab = set_out(frame_rate: 60)
   expect tab.has_text(css(".feeling"), "Stand and listen.")
   tab.key_down("up")
   wait(100ms)
@@ -26,9 +26,7 @@ test "setting out turns the screen white, and she's in deep snow" {
 test "close up, a cottage's wall is pale wood with snow on it, and not one flat gray" {
   set_time_limit(120s)
 
-  tab = open_tab("/?valley=1")
-  tab.set_frame_rate(2)
-  tab.click("Set out")
+  tab = set_out(frame_rate: 2)
   tab.key_down("up")
   wait(30s)
   expect tab.is_visible("A cottage. Nobody comes to the door.")
@@ -44,8 +42,7 @@ test "close up, a cottage's wall is pale wood with snow on it, and not one flat 
 }
 
 test "Escape pauses and resumes, and hiding the tab pauses" {
-  tab = open_tab("/")
-  tab.click("Set out")
+  tab = set_out()
   tab.press("escape")
   expect tab.is_visible("Walk on")
   tab.press("escape")
@@ -56,8 +53,7 @@ test "Escape pauses and resumes, and hiding the tab pauses" {
 }
 
 test "Escape that's held a little too long still pauses" {
-  tab = open_tab("/")
-  tab.click("Set out")
+  tab = set_out()
   tab.key_down("escape")
   tab.key_repeat("escape")
   tab.key_up("escape")
@@ -67,9 +63,7 @@ test "Escape that's held a little too long still pauses" {
 test "any key that pauses or resumes does so once, however long it's held" {
   set_time_limit(120s)
 
-  tab = open_tab("/")
-  tab.set_frame_rate(1)
-  tab.click("Set out")
+  tab = set_out(frame_rate: 1)
   for key in ["enter", "escape"] {
     for pauses in [true, false] {
       if pauses { tab.focus("Pause") }
@@ -88,8 +82,7 @@ test "any key that pauses or resumes does so once, however long it's held" {
 test "one lesson plays at a time, until it ends or is pressed again" {
   set_time_limit(120s)
 
-  tab = open_tab("/")
-  tab.set_frame_rate(1)
+  tab = open_title(frame_rate: 1)
   playing = css("[aria-pressed=true] small")
   tab.click("Hear the chapel")
   wait(3s)
@@ -106,8 +99,7 @@ test "one lesson plays at a time, until it ends or is pressed again" {
 test "a link names its valley, and one that doesn't exist gives the first" {
   set_time_limit(120s)
 
-  tab = open_tab("/?valley=412")
-  tab.click("Set out")
+  tab = set_out(valley: 412)
   expect tab.is_visible("Valley 412")
   for number in ["0", "1000", "snow"] {
     tab.visit("/?valley={number}")
@@ -117,9 +109,7 @@ test "a link names its valley, and one that doesn't exist gives the first" {
 }
 
 test "the first valley comes after the last, and a reload stays there" {
-  tab = open_tab("/?valley=999")
-  tab.set_frame_rate(2)
-  tab.click("Set out")
+  tab = set_out(valley: 999, frame_rate: 2)
   tab.click("Pause")
   tab.click("Give up and see where I am")
   wait(3s)
@@ -132,9 +122,7 @@ test "the first valley comes after the last, and a reload stays there" {
 test "she's told when she crosses a road" {
   set_time_limit(120s)
 
-  tab = open_tab("/?valley=1")
-  tab.set_frame_rate(1)
-  tab.click("Set out")
+  tab = set_out(frame_rate: 1)
   tab.key_down("up")
   expect becomes_true(60s, () => tab.is_visible("Packed snow. This is a road."))
   expect becomes_true(10s, () => tab.is_visible("Deep snow."))
@@ -144,8 +132,7 @@ test "the title fits a phone either way up, and the map keeps clear of the contr
   set_time_limit(120s)
 
   for (width, height) in [(360, 740), (844, 390), (1024, 768)] {
-    tab = open_tab("/")
-    tab.resize(width, height)
+    tab = open_title(window: (width, height))
     expect not tab.overflows_horizontally(css(".words"))
     button = tab.bounding_box("Set out")
     expect button.y + button.height < F64(height)
@@ -158,7 +145,6 @@ test "the title fits a phone either way up, and the map keeps clear of the contr
 test "clicking and pressing keys at random breaks nothing" {
   set_time_limit(120s)
 
-  tab = open_tab("/")
-  tab.set_frame_rate(1)
+  tab = open_title(frame_rate: 1)
   tab.run_random_steps(40)
 }

@@ -1,6 +1,7 @@
 // These read her heading from where the ring shows the wind, and her walking from the chapel.
 import test_tabs { BrowserTab, css, wait }
-import ./reading { position_of, set_out_seeing_sounds, wind_angle }
+import ./testing/opening { set_out }
+import ./testing/reading { position_of, wind_angle }
 
 with test_tabs
 
@@ -16,8 +17,7 @@ const first_angle = -161.5
 test "a key turns her 100 degrees a second, until it's let go" {
   set_time_limit(120s)
 
-  tab = set_out_seeing_sounds()
-  tab.set_frame_rate(50)
+  tab = set_out(frame_rate: 50, sees_sounds: true)
   wait(500ms)
   expect wind_angle(tab) == first_angle
   tab.key_down("left")
@@ -27,7 +27,7 @@ test "a key turns her 100 degrees a second, until it's let go" {
 }
 
 test "two keys for one control hold it until both are up, and opposite keys cancel" {
-  tab = set_out_seeing_sounds()
+  tab = set_out(sees_sounds: true)
   tab.key_down("up")
   tab.key_down("w")
   tab.key_up("up")
@@ -37,7 +37,7 @@ test "two keys for one control hold it until both are up, and opposite keys canc
 }
 
 test "dragging turns her, and moving the mouse afterward doesn't" {
-  tab = set_out_seeing_sounds()
+  tab = set_out(sees_sounds: true)
   tab.point_at(css("div.gaze"), 1100.0, 300.0)
   tab.pointer_down()
   tab.point_at(css("div.gaze"), 900.0, 300.0)
@@ -47,7 +47,7 @@ test "dragging turns her, and moving the mouse afterward doesn't" {
 }
 
 test "one finger walks while another turns, and an interrupted touch stops her" {
-  tab = set_out_seeing_sounds()
+  tab = set_out(sees_sounds: true)
   tab.finger_down("Walk", 20.0, 20.0)
   tab.finger_down(css("div.gaze"), 1100.0, 300.0, finger: 2)
   tab.finger_move(css("div.gaze"), 940.0, 300.0, finger: 2)
@@ -57,7 +57,7 @@ test "one finger walks while another turns, and an interrupted touch stops her" 
 }
 
 test "letting go of Walk somewhere else still stops her" {
-  tab = set_out_seeing_sounds()
+  tab = set_out(sees_sounds: true)
   tab.hover("Walk")
   tab.pointer_down()
   tab.point_at(css("div.gaze"), 1000.0, 300.0)
@@ -67,7 +67,7 @@ test "letting go of Walk somewhere else still stops her" {
 }
 
 test "a pause lets go of the keys, and stops the bells' clock" {
-  tab = set_out_seeing_sounds()
+  tab = set_out(sees_sounds: true)
   tab.key_down("up")
   wait(1s)
   tab.click("Pause")

@@ -1,17 +1,12 @@
-import test_tabs { BrowserTab, css, open_tab, wait }
-import ./reading { give_up, position_of }
+import test_tabs { BrowserTab, css, wait }
+import ./testing/opening { open_title, set_out }
+import ./testing/reading { position_of }
+import ./testing/steering { give_up }
 import ./world/vector { Vector, at }
 
 with test_tabs
 
 type Pointer = mouse | finger
-
-fn open_in(width: Int, height: Int) -> BrowserTab {
-  tab = open_tab("/?valley=1")
-  tab.set_frame_rate(1)
-  tab.resize(width, height)
-  tab
-}
 
 fn middle_of(tab: BrowserTab, target: Str) -> Vector {
   box = tab.bounding_box(target)
@@ -48,7 +43,7 @@ fn double_press(tab: BrowserTab, pointer: Pointer, button: Str) -> Vector {
 test "a double click on Set out or Walk on doesn't mark the map, and a later click there does" {
   set_time_limit(120s)
 
-  tab = open_in(1280, 800)
+  tab = open_title(frame_rate: 1, window: (1280, 800))
   _ = double_press(tab, :mouse, "Set out")
   expect tab.is_visible("Valley 1") and tab.count(css(".pencil")) == 0
   press(tab, :mouse, middle_of(tab, css(".place-inn")))
@@ -65,8 +60,7 @@ test "a double tap on one of the ending's buttons takes no bearing, and a key ju
   set_time_limit(120s)
 
   button = each("Set out from here", "Try again", "Next valley")
-  tab = open_in(390, 844)
-  tab.click("Set out")
+  tab = set_out(frame_rate: 1, window: (390, 844))
   wait(1s)
   tab.tap("Take a bearing on the church")
   give_up(tab)
@@ -92,7 +86,7 @@ test "whatever takes the place of a button that starts a walk, a second press do
 
   pointer = each(Pointer.all)
   (width, height) = each((390, 844), (568, 320), (1280, 800))
-  tab = open_in(width, height)
+  tab = open_title(frame_rate: 1, window: (width, height))
   for button in ["Set out", "Walk on", "Try again", "Set out from here", "Next valley"] {
     if button != "Set out" { tab.press("escape") }
     if button != "Set out" and button != "Walk on" {
@@ -120,8 +114,7 @@ test "a press is ignored exactly when it's within half a second and 30 pixels of
 
   // The map is behind Walk on, and also beside the pause, where a press is another way to walk on.
   pointer = each(Pointer.all)
-  tab = open_in(1280, 800)
-  tab.click("Set out")
+  tab = set_out(frame_rate: 1, window: (1280, 800))
   for (gap, shift, marks) in [
     (480ms, at(0.0, 0.0), false), (520ms, at(0.0, 0.0), true),
     (0s, at(-29.0, 0.0), false), (0s, at(-31.0, 0.0), true),
@@ -143,7 +136,7 @@ test "a press is ignored exactly when it's within half a second and 30 pixels of
 }
 
 test "a press acts at once if a key began the walk, or the press before it was on the map" {
-  tab = open_in(1280, 800)
+  tab = open_title(frame_rate: 1, window: (1280, 800))
   spot = middle_of(tab, "Set out")
   tab.hover("Set out")
   tab.press("enter")

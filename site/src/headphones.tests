@@ -1,6 +1,7 @@
 // These tests play the page, and read what it tells the mixer.
-import test_tabs { BrowserTab, css, open_tab, wait }
-import ./prompt_device { PromptDevice }
+import test_tabs { BrowserTab, css, wait }
+import ./testing/opening { open_title, set_out }
+import ./testing/prompt_device { PromptDevice }
 import ./world/hearing { Listener, Source }
 import ./world/valley { Valley }
 import ./world/vector { toward }
@@ -12,14 +13,6 @@ Notes is Wiretap {
 }
 
 with test_tabs, Device = PromptDevice {}, Wiretap = Notes {}
-
-fn set_out_in(number: Int) -> BrowserTab {
-  tab = open_tab("/?valley={number}")
-  tab.set_frame_rate(10)
-  tab.click("Set out")
-  wait(200ms)
-  tab
-}
 
 fn cue_of(order: Order) -> Cue {
   match order {
@@ -57,7 +50,8 @@ fn expect_start_of(valley: Valley, start: Listener) {
 test "each walk starts the mixer on its own valley's buildings, sleighs, wind and start" {
   set_time_limit(120s)
 
-  tab = set_out_in(412)
+  tab = set_out(valley: 412)
+  wait(200ms)
   expect_start_of(Valley(412), Valley(412).start)
   for (button, number) in [("Try again", 412), ("Next valley", 413)] {
     tab.key_down("up")
@@ -75,7 +69,8 @@ test "each walk starts the mixer on its own valley's buildings, sleighs, wind an
 test "setting out from here starts the mixer afresh, just where she stood and as she faced" {
   set_time_limit(120s)
 
-  tab = set_out_in(412)
+  tab = set_out(valley: 412)
+  wait(200ms)
   for key in ["up", "right"] {
     tab.key_down(key)
     wait(1s)
@@ -96,7 +91,8 @@ test "the mixer is told the time on every frame, and how she turns, walks and st
   set_time_limit(120s)
 
   start = Valley(1).start
-  tab = set_out_in(1)
+  tab = set_out()
+  wait(200ms)
   tab.point_at(css("div.gaze"), 900.0, 300.0)
   tab.pointer_down()
   tab.point_at(css("div.gaze"), 974.0, 300.0)
@@ -127,7 +123,8 @@ test "the mixer is told the time on every frame, and how she turns, walks and st
 test "a pause silences the mixer, and it goes on from the same time and place" {
   set_time_limit(120s)
 
-  tab = set_out_in(1)
+  tab = set_out()
+  wait(200ms)
   tab.key_down("up")
   wait(2s)
   for pause in ["button", "hidden tab"] {
@@ -149,7 +146,8 @@ test "a pause silences the mixer, and it goes on from the same time and place" {
 test "taking bearings tells the mixer nothing, and she walks on as she was" {
   set_time_limit(120s)
 
-  tab = set_out_in(1)
+  tab = set_out()
+  wait(200ms)
   tab.key_down("up")
   wait(1s)
   (told, before) = (Wiretap.orders.size, last_cue())
@@ -165,7 +163,8 @@ test "taking bearings tells the mixer nothing, and she walks on as she was" {
 test "after a walk the storm dies in 6 seconds, and the village fades between 20 and 40" {
   set_time_limit(120s)
 
-  tab = set_out_in(1)
+  tab = set_out()
+  wait(200ms)
   tab.set_frame_rate(1)
   wait(2s)
   tab.click("Pause")
@@ -185,7 +184,8 @@ test "after a walk the storm dies in 6 seconds, and the village fades between 20
 test "hiding the tab just after a walk silences the village" {
   set_time_limit(120s)
 
-  tab = set_out_in(1)
+  tab = set_out()
+  wait(200ms)
   tab.click("Pause")
   tab.click("Give up and see where I am")
   wait(1s)
@@ -197,8 +197,7 @@ test "hiding the tab just after a walk silences the village" {
 type Stage = title | lesson | walking | paused | clearing | fading
 
 fn reach(stage: Stage) -> BrowserTab {
-  tab = open_tab("/?valley=1")
-  tab.set_frame_rate(1)
+  tab = open_title(frame_rate: 1)
   tab.click("Hear the church")
   wait(1s)
   if stage == :title { tab.click("Hear the church") }
@@ -240,8 +239,7 @@ test "on any screen, a hidden tab falls silent, and its time stands still until 
 test "a lesson plays its own voice alone in calm air, from its first stroke, and then silence" {
   set_time_limit(120s)
 
-  tab = open_tab("/")
-  tab.set_frame_rate(1)
+  tab = open_title(frame_rate: 1)
   tab.click("Hear the chapel")
   wait(1s)
   (scene, cue) = last_start()

@@ -1,8 +1,9 @@
 // The numbered tests are the ticket's cases. In the first valley she starts facing 251.5 degrees.
-import test_tabs { BoundingBox, BrowserTab, css, open_blank_tab, wait }
-import ../reading {
-  give_up, points_of, position_of, set_out_seeing_sounds, turn_to, walk, wind_angle, window_sizes,
-}
+import test_tabs { BoundingBox, BrowserTab, css, wait }
+import ../testing/opening { set_out }
+import ../testing/reading { points_of, position_of, wind_angle }
+import ../testing/steering { give_up, turn_to, walk }
+import ../testing/windows { window_sizes }
 import ../world/sketch { from_map }
 import ../world/valley { Valley }
 import ../world/vector { Vector, at, toward }
@@ -37,7 +38,7 @@ fn take_facing(tab: BrowserTab, degrees: F64, key: Str) {
 test "case 1: one bearing draws a line, and makes no mark" {
   set_time_limit(120s)
 
-  tab = set_out_seeing_sounds()
+  tab = set_out(sees_sounds: true)
   tab.press("1")
   expect heading_of_line(tab, "church").is_near(71.5, 0.1)
   expect tab.count(css(".bearing")) == 1 and tab.count(css(".pencil")) == 0
@@ -49,7 +50,7 @@ test "case 1: one bearing draws a line, and makes no mark" {
 test "case 2: two exact bearings mark the map where she is" {
   set_time_limit(120s)
 
-  tab = set_out_seeing_sounds()
+  tab = set_out(sees_sounds: true)
   take_facing(tab, 246.7, "1")
   take_facing(tab, 303.3, "2")
   expect marked_place(tab).distance_to(start()) < 1.0
@@ -69,7 +70,7 @@ test "case 2: two exact bearings mark the map where she is" {
 test "a fix moves a mark that she has just made, and she can move the fix" {
   set_time_limit(120s)
 
-  tab = set_out_seeing_sounds()
+  tab = set_out(sees_sounds: true)
   tab.press("l")
   take_facing(tab, 246.7, "1")
   take_facing(tab, 303.3, "2")
@@ -82,7 +83,7 @@ test "case 3: the church and the mill are too nearly in line, and the school cro
   set_time_limit(120s)
 
   // With the mill's line 2 degrees out, a fix that used it would be 10 meters from her.
-  tab = set_out_seeing_sounds()
+  tab = set_out(sees_sounds: true)
   take_facing(tab, 246.7, "1")
   take_facing(tab, each(229.6, 227.6), "4")
   expect tab.count(css(".bearing")) == 2 and tab.count(css(".pencil")) == 0
@@ -94,7 +95,7 @@ test "case 3: the church and the mill are too nearly in line, and the school cro
 test "case 4: the page takes her word for the wrong landmark, and she can change her mind" {
   set_time_limit(120s)
 
-  tab = set_out_seeing_sounds()
+  tab = set_out(sees_sounds: true)
   take_facing(tab, 303.3, "3")
   expect words(tab) == ["School, facing northwest. No fix: there's no other fresh line."]
   expect heading_of_line(tab, "school").is_near(123.3, 0.2)
@@ -117,7 +118,7 @@ test "case 4: the page takes her word for the wrong landmark, and she can change
 test "case 5: a bearing that's taken backward crosses nothing" {
   set_time_limit(120s)
 
-  tab = set_out_seeing_sounds()
+  tab = set_out(sees_sounds: true)
   take_facing(tab, 66.7, "1")
   take_facing(tab, 303.3, "2")
   expect tab.count(css(".bearing")) == 2 and tab.count(css(".pencil")) == 0
@@ -131,7 +132,7 @@ test "case 6: a line gives a fix after 29 meters, and is faint and gives none af
   set_time_limit(120s)
 
   (meters, is_fresh) = each((29.0, true), (31.0, false))
-  tab = set_out_seeing_sounds()
+  tab = set_out(sees_sounds: true)
   take_facing(tab, 246.7, "1")
   walk(tab, meters)
   expect tab.count(css(".bearing-church.stale")) == if is_fresh { 0 } else { 1 }
@@ -152,7 +153,7 @@ test "case 6: a line gives a fix after 29 meters, and is faint and gives none af
 test "case 7: the line and the words are the same wherever she really is" {
   set_time_limit(120s)
 
-  tab = set_out_seeing_sounds()
+  tab = set_out(sees_sounds: true)
   tab.press("1")
   (line, said) = (points_of(tab, ".bearing-church"), words(tab))
   give_up(tab)
@@ -171,7 +172,7 @@ test "case 7: the line and the words are the same wherever she really is" {
 test "case 8: a held key takes one bearing, the pause and the end none, and a new walk has none" {
   set_time_limit(120s)
 
-  tab = set_out_seeing_sounds()
+  tab = set_out(sees_sounds: true)
   tab.key_down("1")
   tab.key_down("right")
   for _ in 0..4 {
@@ -199,7 +200,7 @@ test "a wrong fix and its words are the same wherever she really is" {
   set_time_limit(120s)
 
   // These are the start's exact bearings, but she's 60 meters to the south of it.
-  tab = set_out_seeing_sounds()
+  tab = set_out(sees_sounds: true)
   turn_to(tab, 180.0)
   walk(tab, 60.0)
   take_facing(tab, 246.7, "1")
@@ -213,7 +214,7 @@ test "a wrong fix and its words are the same wherever she really is" {
 }
 
 test "the first prompt and the hints explain bearings" {
-  tab = set_out_seeing_sounds()
+  tab = set_out(sees_sounds: true)
   expect tab.has_text(css(".feeling"), "press its name, or 1 to 4, to take a bearing")
   tab.click("Pause")
   expect tab.has_text(css("dialog"), "To take a bearing")
@@ -223,7 +224,7 @@ test "the first prompt and the hints explain bearings" {
 test "each button takes its own landmark, by mouse, finger or key" {
   set_time_limit(120s)
 
-  tab = set_out_seeing_sounds()
+  tab = set_out(sees_sounds: true)
   for i, place in landmarks {
     button = "Take a bearing on the {place.name}"
     match i {
@@ -241,7 +242,7 @@ test "each button takes its own landmark, by mouse, finger or key" {
 test "a button that's held while she turns takes one bearing" {
   set_time_limit(120s)
 
-  tab = set_out_seeing_sounds()
+  tab = set_out(sees_sounds: true)
   tab.hover("Take a bearing on the mill")
   tab.pointer_down()
   tab.focus("Take a bearing on the church")
@@ -257,8 +258,7 @@ test "a button that's held while she turns takes one bearing" {
 test "one finger takes a bearing while another walks, and she neither stops nor turns" {
   set_time_limit(120s)
 
-  tab = set_out_seeing_sounds()
-  tab.resize(390, 800)
+  tab = set_out(window: (390, 800), sees_sounds: true)
   tab.finger_down("Walk", 20.0, 20.0)
   before = wind_angle(tab)
   tab.finger_down("Take a bearing on the church", 10.0, 10.0, finger: 2)
@@ -280,12 +280,7 @@ test "in any window, the buttons and the words are in view, and cover neither th
   set_time_limit(240s)
 
   // A touch screen has larger buttons in the header.
-  tab = open_blank_tab()
-  if each(false, true) { tab.add_touch_screen() }
-  tab.visit("/?valley=1")
-  tab.set_frame_rate(1)
-  tab.click("Set out")
-  tab.click("See the sounds")
+  tab = set_out(frame_rate: 1, has_touch_screen: each(false, true), sees_sounds: true)
   var spoiled_in = List<(Str, Int, Int)>()
   for stage in ["first prompt", "fix", "no ring"] {
     if stage == "fix" {

@@ -1,5 +1,8 @@
-import test_tabs { BrowserTab, css, open_tab, wait }
-import ../reading { give_up, points_of, position_of, set_out_seeing_sounds, window_sizes }
+import test_tabs { BrowserTab, css, wait }
+import ../testing/opening { set_out }
+import ../testing/reading { points_of, position_of }
+import ../testing/steering { give_up }
+import ../testing/windows { window_sizes }
 import ../world/sketch { to_map }
 import ../world/valley { Valley }
 import ../world/vector { Vector, at }
@@ -48,7 +51,7 @@ pub fn figure(tab: BrowserTab, position: Int) -> F64 {
 
 test "steering by the sounds gets her to the inn, and the snow clears to show her track" {
   set_time_limit(120s)
-  tab = set_out_seeing_sounds()
+  tab = set_out(sees_sounds: true)
   walk_to_the_inn(tab)
   expect tab.is_visible("You reach the inn")
   figures = tab.texts(css("dd"))
@@ -72,7 +75,7 @@ test "steering by the sounds gets her to the inn, and the snow clears to show he
 
 test "giving up shows how far she got, and trying again starts afresh" {
   set_time_limit(120s)
-  tab = set_out_seeing_sounds()
+  tab = set_out(sees_sounds: true)
   tab.key_down("up")
   wait(10s)
   tab.key_up("up")
@@ -107,10 +110,7 @@ test "giving up shows how far she got, and trying again starts afresh" {
 test "in a small window, the summary doesn't hide a start in the far south" {
   set_time_limit(120s)
 
-  tab = open_tab("/?valley=898")
-  tab.resize(800, 600)
-  tab.set_frame_rate(1)
-  tab.click("Set out")
+  tab = set_out(valley: 898, frame_rate: 1, window: (800, 600))
   tab.click("Pause")
   tab.click("Give up and see where I am")
   wait(8s)
@@ -121,8 +121,7 @@ test "in any window, the whole floor of the valley shows above the summary" {
   set_time_limit(120s)
 
   // Pencil marks show where the floor's four ends are drawn.
-  tab = set_out_seeing_sounds()
-  tab.set_frame_rate(1)
+  tab = set_out(frame_rate: 1, sees_sounds: true)
   tab.key_down("up")
   for end in [at(0.0, -200.0), at(0.0, 200.0), at(-300.0, 0.0), at(300.0, 0.0)] {
     wait(3s)
@@ -153,9 +152,7 @@ test "in any window, the whole floor of the valley shows above the summary" {
 test "in any window, a long list of bearings opens by key, and leaves the track and buttons in view" {
   set_time_limit(240s)
 
-  tab = open_tab("/?valley=898")
-  tab.set_frame_rate(1)
-  tab.click("Set out")
+  tab = set_out(valley: 898, frame_rate: 1)
   tab.key_down("up")
   for _ in 0..5 {
     for key in ["1", "2", "3", "4"] { tab.press(key) }

@@ -1,11 +1,17 @@
 // What the ending says and shows, when Set out from here wouldn't start where she stands.
 import random
-import test_tabs { BrowserTab, css, open_blank_tab, open_tab, wait }
-import ../reading { give_up, points_of, position_of, turn_to, window_sizes }
+import test_tabs { BrowserTab, css, wait }
+import ../testing/opening { set_out }
+import ../testing/reading { points_of, position_of }
+import ../testing/steering { give_up, turn_to }
+import ../testing/windows { window_sizes }
 
 with test_tabs
 
 const button = "Set out from here"
+
+// In so tall a window, the valley is drawn the same size whatever the summary holds.
+const tall_window = (700, 1000)
 
 fn from_the_inn(tab: BrowserTab) -> Text { tab.texts(css("dd"))[3] }
 
@@ -15,21 +21,12 @@ fn hold(tab: BrowserTab, key: Str, time: Duration) {
   tab.key_up(key)
 }
 
-// In so tall a window, the valley is drawn the same size whatever the summary holds.
-fn give_up_after(valley: Int, time: Duration) -> BrowserTab {
-  tab = open_tab("/?valley={valley}")
-  tab.set_frame_rate(1)
-  tab.resize(700, 1000)
-  tab.click("Set out")
-  hold(tab, "up", time)
-  give_up(tab)
-  tab
-}
-
 test "in valley 682 the ending says and shows where she'd be put back, and she starts there" {
   set_time_limit(120s)
 
-  tab = give_up_after(682, 60s)
+  tab = set_out(valley: 682, frame_rate: 1, window: tall_window)
+  hold(tab, "up", 60s)
+  give_up(tab)
   expect from_the_inn(tab) == "130 m"
   expect tab.texts(css(".summary p"))
     == ["Set out from here starts 52 m away, back along your track: too little can be heard here."]
@@ -47,7 +44,9 @@ test "walk after walk, she starts where she stood unless the ending said and sho
 
   (valley, seconds) = each((3, 14s), (682, 70s))
   var rng = random.new(u64(valley)), moves = 0
-  tab = give_up_after(valley, seconds)
+  tab = set_out(valley: valley, frame_rate: 1, window: tall_window)
+  hold(tab, "up", seconds)
+  give_up(tab)
   for _ in 0..5 {
     is_warned = tab.count(css(".summary p")) == 1
     expect is_warned == (tab.count(css(".new-start")) == 1)
@@ -69,9 +68,7 @@ test "walk after walk, she starts where she stood unless the ending said and sho
 test "where a sleigh starts, she's told that it would be in the way, before the button can be pressed" {
   set_time_limit(120s)
 
-  tab = open_tab("/?valley=3")
-  tab.set_frame_rate(1)
-  tab.click("Set out")
+  tab = set_out(valley: 3, frame_rate: 1)
   hold(tab, "up", 14s)
   tab.click("Pause")
   tab.click("Give up and see where I am")
@@ -85,11 +82,7 @@ test "near the inn, the warning, the buttons, the spot and a figure are all in v
   set_time_limit(240s)
 
   // The wind is behind her, so it doesn't turn her. The bearings make a list that has to scroll.
-  tab = open_blank_tab()
-  if each(false, true) { tab.add_touch_screen() }
-  tab.visit("/?valley=1")
-  tab.click("Set out")
-  tab.click("See the sounds")
+  tab = set_out(has_touch_screen: each(false, true), sees_sounds: true)
   turn_to(tab, 270.5)
   tab.set_frame_rate(1)
   tab.press("i")

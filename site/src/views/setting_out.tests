@@ -1,8 +1,9 @@
 // The numbered tests are the cases in the ticket on setting out again. Case 7 is with the map's.
-import test_tabs { BrowserTab, becomes_true, css, open_blank_tab, wait }
-import ../reading {
-  give_up, points_of, position_of, set_out_seeing_sounds, turn_to, walk, wind_angle, window_sizes,
-}
+import test_tabs { BrowserTab, becomes_true, css, wait }
+import ../testing/opening { set_out }
+import ../testing/reading { points_of, position_of, wind_angle }
+import ../testing/steering { give_up, turn_to, walk }
+import ../testing/windows { window_sizes }
 import ./ending { figure }
 
 with test_tabs
@@ -19,7 +20,7 @@ fn go_south(tab: BrowserTab, meters: F64) {
 
 // The wind is behind her, so it doesn't turn her.
 fn give_up_near_the_inn() -> BrowserTab {
-  tab = set_out_seeing_sounds()
+  tab = set_out(sees_sounds: true)
   turn_to(tab, 270.5)
   tab.set_frame_rate(1)
   tab.key_down("up")
@@ -33,7 +34,7 @@ fn give_up_near_the_inn() -> BrowserTab {
 test "case 1: the second ending starts where the first walk ended, and has nothing of that walk" {
   set_time_limit(120s)
 
-  tab = set_out_seeing_sounds()
+  tab = set_out(sees_sounds: true)
   go_south(tab, 40.0)
   give_up(tab)
   finish = position_of(tab, ".finish")
@@ -51,7 +52,7 @@ test "case 1: the second ending starts where the first walk ended, and has nothi
 test "case 2: she faces as she did, with a blank map, the first prompt and no bearings" {
   set_time_limit(120s)
 
-  tab = set_out_seeing_sounds()
+  tab = set_out(sees_sounds: true)
   for (degrees, key) in [(246.7, "1"), (303.3, "2")] {
     turn_to(tab, degrees)
     tab.press(key)
@@ -76,7 +77,7 @@ test "case 2: she faces as she did, with a blank map, the first prompt and no be
 test "case 3: she sets out from a road, and her first steps are on packed snow" {
   set_time_limit(120s)
 
-  tab = set_out_seeing_sounds()
+  tab = set_out(sees_sounds: true)
   go_south(tab, 55.0)
   tab.key_down("up")
   expect becomes_true(10s, () => tab.is_visible("Packed snow. This is a road."))
@@ -131,7 +132,7 @@ test "case 5: the crow flies from the new start, and at the inn she can only try
 test "case 6: Try again keeps the new start, and a reload or the next valley has the usual one" {
   set_time_limit(120s)
 
-  tab = set_out_seeing_sounds()
+  tab = set_out(sees_sounds: true)
   go_south(tab, 40.0)
   give_up(tab)
   (usual, moved) = (position_of(tab, ".start"), position_of(tab, ".finish"))
@@ -152,8 +153,7 @@ test "case 6: Try again keeps the new start, and a reload or the next valley has
 test "she sets out from a cottage's wall, and the first prompt stays while she stands there" {
   set_time_limit(120s)
 
-  tab = set_out_seeing_sounds()
-  tab.set_frame_rate(1)
+  tab = set_out(frame_rate: 1, sees_sounds: true)
   walk(tab, 84.0)
   expect tab.is_visible("A cottage. Nobody comes to the door.")
   give_up(tab)
@@ -169,7 +169,7 @@ test "a start on either side of a building doesn't cover its name, with or witho
   set_time_limit(120s)
 
   // She stops just south of the chapel, or just north of it.
-  tab = set_out_seeing_sounds()
+  tab = set_out(sees_sounds: true)
   turn_to(tab, each(298.0, 318.0))
   tab.set_frame_rate(1)
   walk(tab, 64.4)
@@ -190,7 +190,7 @@ test "a start on either side of a building doesn't cover its name, with or witho
 test "the button waits as the others do, and by keyboard she can set out again and again" {
   set_time_limit(120s)
 
-  tab = set_out_seeing_sounds()
+  tab = set_out(sees_sounds: true)
   turn_to(tab, 270.5)
   tab.set_frame_rate(2)
   for (key, left) in [("enter", "339"), ("space", "325"), ("enter", "311")] {
@@ -208,7 +208,7 @@ test "the button waits as the others do, and by keyboard she can set out again a
 }
 
 test "the hints mention it" {
-  tab = set_out_seeing_sounds()
+  tab = set_out(sees_sounds: true)
   tab.click("Pause")
   expect tab.has_text(css("dialog"), "If you give up, Set out from here")
 }
@@ -216,10 +216,7 @@ test "the hints mention it" {
 test "in any window, with or without a touch screen, the three buttons are in view and apart" {
   set_time_limit(120s)
 
-  tab = open_blank_tab()
-  if each(false, true) { tab.add_touch_screen() }
-  tab.visit("/?valley=1")
-  tab.click("Set out")
+  tab = set_out(has_touch_screen: each(false, true))
   tab.press("1")
   give_up(tab)
   var spoiled_in = List<(Int, Int)>()

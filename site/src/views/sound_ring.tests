@@ -1,5 +1,7 @@
-import test_tabs { BrowserTab, css, open_tab, wait }
-import ../reading { position_of, set_out_seeing_sounds, turn_to, walk }
+import test_tabs { BrowserTab, css, wait }
+import ../testing/opening { set_out }
+import ../testing/reading { position_of }
+import ../testing/steering { turn_to, walk }
 import ../world/vector { Vector, at }
 
 with test_tabs
@@ -7,8 +9,7 @@ with test_tabs
 test "the sounds are drawn only on request, and the choice is remembered" {
   set_time_limit(120s)
 
-  tab = open_tab("/?valley=1")
-  tab.click("Set out")
+  tab = set_out()
   expect tab.count(css(".ring")) == 0
   tab.click("See the sounds")
   tab.reload()
@@ -21,7 +22,7 @@ test "each sound is named with its direction, and a bell's strokes are counted" 
 
   // She's at (161, 87) facing west-southwest. The church is at (16, 25), the chapel at (109, 122)
   // and the school at (146, -70).
-  tab = set_out_seeing_sounds()
+  tab = set_out(sees_sounds: true)
   expect tab.name_of(css(".sound-church_bell")) == "Church, ahead"
   expect tab.name_of(css(".sound-chapel_bell")) == "Chapel, ahead on the right"
   expect tab.name_of(css(".sound-school_bell")) == "School, ahead on the left"
@@ -46,7 +47,7 @@ test "two bells on one bearing are both legible and in their direction, whicheve
   set_time_limit(120s)
 
   // Up here to the north of the start, the chapel is almost in front of the church.
-  tab = set_out_seeing_sounds()
+  tab = set_out(sees_sounds: true)
   turn_to(tab, 5.0)
   walk(tab, 75.0)
   for degrees in 0..360 by 30 {
@@ -63,8 +64,7 @@ test "two bells on one bearing are both legible and in their direction, whicheve
 test "passing sleighs never run into the other emblems" {
   set_time_limit(120s)
 
-  tab = set_out_seeing_sounds()
-  tab.set_frame_rate(2)
+  tab = set_out(frame_rate: 2, sees_sounds: true)
   tab.key_down("up")
   var sleighs_seen = 0
   for _ in 0..80 {

@@ -1,6 +1,8 @@
 // What fingers do on the map.
 import test_tabs { BrowserTab, css, wait }
-import ../reading { give_up, position_of, set_out_seeing_sounds, turn_to }
+import ../testing/opening { set_out }
+import ../testing/reading { position_of }
+import ../testing/steering { give_up, turn_to }
 import ../world/vector { Vector, at }
 
 with test_tabs
@@ -15,7 +17,7 @@ fn slide(tab: BrowserTab, finger: Int, spot: Vector) {
 }
 
 fn with_a_fix_on_a_phone() -> BrowserTab {
-  tab = set_out_seeing_sounds()
+  tab = set_out(sees_sounds: true)
   for (degrees, key) in [(246.7, "1"), (303.3, "2")] {
     turn_to(tab, degrees)
     tab.press(key)

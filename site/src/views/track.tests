@@ -1,17 +1,10 @@
 import random
-import test_tabs { BoundingBox, BrowserTab, css, open_tab, wait }
-import ../reading { give_up, tap_map, window_sizes }
+import test_tabs { BoundingBox, BrowserTab, css, wait }
+import ../testing/opening { set_out }
+import ../testing/steering { give_up, tap_map }
+import ../testing/windows { window_sizes }
 
 with test_tabs
-
-fn set_out_in(width: Int, height: Int) -> BrowserTab {
-  tab = open_tab("/?valley=1")
-  tab.set_frame_rate(1)
-  tab.resize(width, height)
-  tab.click("Set out")
-  wait(1s)
-  tab
-}
 
 // Whether all of a box is inside a window of this width, and above the summary.
 fn is_in_view(box: BoundingBox, width: Int, summary: BoundingBox) -> Bool {
@@ -25,7 +18,8 @@ test "the whole figure of a mark at the road's west end, in the south or in a co
   set_time_limit(120s)
 
   has_list = each(false, true)
-  tab = set_out_in(390, 844)
+  tab = set_out(frame_rate: 1, window: (390, 844))
+  wait(1s)
   for (across, down, meters) in [
     (8.3, 56.0, some(470.0)), (50.0, 94.0, some(361.0)),
     (1.0, 1.0, none), (99.0, 1.0, none), (1.0, 99.0, none), (99.0, 99.0, none),
@@ -75,7 +69,8 @@ fn shows_every_score(tab: BrowserTab, width: Int) -> Bool {
 }
 
 fn mark_and_give_up(marks: [(Tenths, Tenths)], has_list: Bool) -> BrowserTab {
-  tab = set_out_in(1280, 800)
+  tab = set_out(frame_rate: 1, window: (1280, 800))
+  wait(1s)
   tab.key_down("up")
   for (across, down) in marks {
     tap_map(tab, 0.5 + 9.9 * F64(across), 0.5 + 9.9 * F64(down))

@@ -1,12 +1,14 @@
-import test_tabs { BrowserTab, css, open_tab, wait }
-import ../reading { points_of, position_of, set_out_seeing_sounds, turn_to, walk, window_sizes }
+import test_tabs { BrowserTab, css, wait }
+import ../testing/opening { open_title, set_out }
+import ../testing/reading { points_of, position_of }
+import ../testing/steering { turn_to, walk }
+import ../testing/windows { window_sizes }
 import ../world/valley { Valley }
 
 with test_tabs
 
 test "the map names each place and its sound, roughly where it is, with north up" {
-  tab = open_tab("/?valley=1")
-  tab.click("Set out")
+  tab = set_out()
   expect tab.texts(css(".place"))
     == ["Church 3 strokes", "Chapel 2 strokes", "School 5 strokes", "Mill creaks", "Inn a fiddle"]
 
@@ -24,8 +26,7 @@ test "the map names each place and its sound, roughly where it is, with north up
 }
 
 test "the map's arrow points down the wind, and its caption names where that comes from" {
-  tab = open_tab("/?valley=1")
-  tab.click("Set out")
+  tab = set_out()
   expect Valley(1).wind.bearing.to_degrees() == 270.0
   expect tab.attribute(css(".wind"), "transform") == "rotate(270)"
   expect tab.has_text(css("figcaption"), "you're facing east.")
@@ -34,9 +35,7 @@ test "the map's arrow points down the wind, and its caption names where that com
 test "a pencil mark can be moved until she walks on, and is judged at the end" {
   set_time_limit(120s)
 
-  tab = open_tab("/?valley=1")
-  tab.set_frame_rate(2)
-  tab.click("Set out")
+  tab = set_out(frame_rate: 2)
   for mark in [at(-200.0, 100.0), position_of(tab, ".place-church")] {
     tab.point_at(css(".sheet"), mark.x, mark.y)
     tab.pointer_down()
@@ -88,8 +87,7 @@ test "a tap, a key or a fix replaces the last mark by how far she has walked, no
 
   marking = each(Marking.all)
   (east, back, marks) = each((20.0, 20.0, 2), (40.0, 0.0, 2), (4.0, 0.0, 1))
-  tab = set_out_seeing_sounds()
-  tab.set_frame_rate(4)
+  tab = set_out(frame_rate: 4, sees_sounds: true)
   mark_by(tab, marking, true)
   first = position_of(tab, ".pencil")
   for (degrees, meters) in [(90.0, east), (270.0, back)] {
@@ -103,17 +101,14 @@ test "a tap, a key or a fix replaces the last mark by how far she has walked, no
 }
 
 test "in half of a laptop's screen, the map is large enough to read" {
-  tab = open_tab("/?valley=1")
-  tab.resize(683, 650)
-  tab.click("Set out")
+  tab = set_out(window: (683, 650))
   expect tab.bounding_box(css(".sheet")).width >= 280.0
 }
 
 test "in any window, the map is a fair size, all in view, and clear of the buttons" {
   set_time_limit(120s)
 
-  tab = set_out_seeing_sounds()
-  tab.set_frame_rate(1)
+  tab = set_out(frame_rate: 1, sees_sounds: true)
   var spoiled_in = List<(Int, Int)>()
   for (across, down) in window_sizes() {
     tab.resize(across, down)
@@ -133,8 +128,7 @@ test "in any window, the map is a fair size, all in view, and clear of the butto
 }
 
 test "the map can be marked with the keyboard" {
-  tab = open_tab("/?valley=1")
-  tab.click("Set out")
+  tab = set_out()
   tab.press("l")
   expect tab.count(css(".pencil")) == 1
 }
@@ -160,8 +154,7 @@ fn hold(tab: BrowserTab, key: Str, times: Int) {
 test "all that the pointer can do, from the title to the next valley, the keyboard can too" {
   set_time_limit(240s)
 
-  tab = open_tab("/?valley=1")
-  tab.set_frame_rate(1)
+  tab = open_title(frame_rate: 1)
   choose(tab, "Hear the mill", "enter")
   expect tab.texts(css("[aria-pressed=true] small")) == ["creaks"]
   choose(tab, "Set out", "enter")

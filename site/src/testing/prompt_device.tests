@@ -1,6 +1,6 @@
 // A sound device for page tests, which is never behind the test's simulated time.
 import browser
-import ./headphones { Device }
+import ../headphones { Device }
 
 pub data PromptDevice {}
 
