@@ -1,6 +1,8 @@
 import test_tabs { becomes_true, css, open_tab, wait }
 import ./testing/opening { open_title, set_out }
 import ./testing/prompt_device { PromptDevice }
+import ./testing/reading { has_first_prompt }
+import ./testing/steering { give_up }
 
 with test_tabs, Device = PromptDevice {}
 
@@ -13,7 +15,7 @@ test "the page opens on a valley under a blue sky" {
 
 test "setting out turns the screen white, and she's in deep snow" {
   tab = set_out(frame_rate: 60)
-  expect tab.has_text(css(".feeling"), "Stand and listen.")
+  expect has_first_prompt(tab)
   tab.key_down("up")
   wait(100ms)
   expect tab.texts(css(".feeling")) == ["Deep snow."]
@@ -110,8 +112,7 @@ test "a link names its valley, and one that doesn't exist gives the first" {
 
 test "the first valley comes after the last, and a reload stays there" {
   tab = set_out(valley: 999, frame_rate: 2)
-  tab.click("Pause")
-  tab.click("Give up and see where I am")
+  give_up(tab)
   wait(3s)
   tab.click("Next valley")
   tab.reload()

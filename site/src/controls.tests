@@ -2,6 +2,7 @@
 import test_tabs { BrowserTab, css, wait }
 import ./testing/opening { set_out }
 import ./testing/reading { position_of, wind_angle }
+import ./testing/steering { hold }
 
 with test_tabs
 
@@ -20,9 +21,7 @@ test "a key turns her 100 degrees a second, until it's let go" {
   tab = set_out(frame_rate: 50, sees_sounds: true)
   wait(500ms)
   expect wind_angle(tab) == first_angle
-  tab.key_down("left")
-  wait(1s)
-  tab.key_up("left")
+  hold(tab, "left", 1s)
   expect wind_angle(tab).is_near(first_angle + 100.0, 6.0) and is_still(tab)
 }
 

@@ -1,7 +1,7 @@
 import test_tabs { BrowserTab, css, wait }
 import ./testing/opening { open_title, set_out }
-import ./testing/reading { position_of }
-import ./testing/steering { give_up }
+import ./testing/reading { has_first_prompt, position_of }
+import ./testing/steering { give_up_and_look }
 import ./world/vector { Vector, at }
 
 with test_tabs
@@ -63,11 +63,11 @@ test "a double tap on one of the ending's buttons takes no bearing, and a key ju
   tab = set_out(frame_rate: 1, window: (390, 844))
   wait(1s)
   tab.tap("Take a bearing on the church")
-  give_up(tab)
+  give_up_and_look(tab)
   _ = double_press(tab, :finger, button)
   expect tab.count(css(".pencil, .bearing")) == 0
-  expect tab.has_text(css(".feeling"), "Stand and listen.")
-  give_up(tab)
+  expect has_first_prompt(tab)
+  give_up_and_look(tab)
   expect tab.count(css("details, .sighting")) == 0
   tab.tap(button)
   wait(100ms)

@@ -2,6 +2,7 @@
 import test_tabs { BrowserTab, css, wait }
 import ./testing/opening { open_title, set_out }
 import ./testing/prompt_device { PromptDevice }
+import ./testing/steering { give_up, hold }
 import ./world/hearing { Listener, Source }
 import ./world/valley { Valley }
 import ./world/vector { toward }
@@ -54,11 +55,8 @@ test "each walk starts the mixer on its own valley's buildings, sleighs, wind an
   wait(200ms)
   expect_start_of(Valley(412), Valley(412).start)
   for (button, number) in [("Try again", 412), ("Next valley", 413)] {
-    tab.key_down("up")
-    wait(1s)
-    tab.key_up("up")
-    tab.click("Pause")
-    tab.click("Give up and see where I am")
+    hold(tab, "up", 1s)
+    give_up(tab)
     wait(2s)
     tab.click(button)
     wait(200ms)
@@ -71,14 +69,8 @@ test "setting out from here starts the mixer afresh, just where she stood and as
 
   tab = set_out(valley: 412)
   wait(200ms)
-  for key in ["up", "right"] {
-    tab.key_down(key)
-    wait(1s)
-    tab.key_up(key)
-  }
-
-  tab.click("Pause")
-  tab.click("Give up and see where I am")
+  for key in ["up", "right"] { hold(tab, key, 1s) }
+  give_up(tab)
   wait(2s)
   stood = last_cue().listener
   expect stood.position != Valley(412).start.position
@@ -186,8 +178,7 @@ test "hiding the tab just after a walk silences the village" {
 
   tab = set_out()
   wait(200ms)
-  tab.click("Pause")
-  tab.click("Give up and see where I am")
+  give_up(tab)
   wait(1s)
   tab.hide()
   wait(60s)

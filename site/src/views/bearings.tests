@@ -1,8 +1,8 @@
 // The numbered tests are the ticket's cases. In the first valley she starts facing 251.5 degrees.
 import test_tabs { BoundingBox, BrowserTab, css, wait }
 import ../testing/opening { set_out }
-import ../testing/reading { points_of, position_of, wind_angle }
-import ../testing/steering { give_up, turn_to, walk }
+import ../testing/reading { figures, meters_of, points_of, position_of, wind_angle }
+import ../testing/steering { give_up_and_look, take_bearing, take_exact_fix, turn_to, walk }
 import ../testing/windows { window_sizes }
 import ../world/sketch { from_map }
 import ../world/valley { Valley }
@@ -30,11 +30,6 @@ fn listed(tab: BrowserTab) -> List<Text> {
 fn start() -> Vector { Valley(1).start.position }
 fn marked_place(tab: BrowserTab) -> Vector { from_map(position_of(tab, ".pencil")) }
 
-fn take_facing(tab: BrowserTab, degrees: F64, key: Str) {
-  turn_to(tab, degrees)
-  tab.press(key)
-}
-
 test "case 1: one bearing draws a line, and makes no mark" {
   set_time_limit(120s)
 
@@ -43,7 +38,7 @@ test "case 1: one bearing draws a line, and makes no mark" {
   expect heading_of_line(tab, "church").is_near(71.5, 0.1)
   expect tab.count(css(".bearing")) == 1 and tab.count(css(".pencil")) == 0
   expect words(tab) == ["Church, facing west. No fix: there's no other fresh line."]
-  give_up(tab)
+  give_up_and_look(tab)
   expect listed(tab) == ["Church, 5° to the right."]
 }
 
@@ -51,13 +46,12 @@ test "case 2: two exact bearings mark the map where she is" {
   set_time_limit(120s)
 
   tab = set_out(sees_sounds: true)
-  take_facing(tab, 246.7, "1")
-  take_facing(tab, 303.3, "2")
+  take_exact_fix(tab)
   expect marked_place(tab).distance_to(start()) < 1.0
   expect words(tab) == ["Chapel, facing northwest. From this fix, the inn is 350 m to the west."]
-  give_up(tab)
+  give_up_and_look(tab)
   expect tab.texts(css(".miss")) == ["0 m off"]
-  expect tab.texts(css("dl div")).last() == "Median error 0°"
+  expect figures(tab).last() == "Median error 0°"
 
   // Exact bearings are drawn from where she stood to their landmarks.
   for number, landmark in ["church", "chapel"] {
@@ -72,8 +66,7 @@ test "a fix moves a mark that she has just made, and she can move the fix" {
 
   tab = set_out(sees_sounds: true)
   tab.press("l")
-  take_facing(tab, 246.7, "1")
-  take_facing(tab, 303.3, "2")
+  take_exact_fix(tab)
   fix = position_of(tab, ".pencil")
   tab.press("l")
   expect position_of(tab, ".pencil").distance_to(fix + at(10.0, 0.0)) < 1e-9
@@ -84,11 +77,11 @@ test "case 3: the church and the mill are too nearly in line, and the school cro
 
   // With the mill's line 2 degrees out, a fix that used it would be 10 meters from her.
   tab = set_out(sees_sounds: true)
-  take_facing(tab, 246.7, "1")
-  take_facing(tab, each(229.6, 227.6), "4")
+  take_bearing(tab, 246.7, "1")
+  take_bearing(tab, each(229.6, 227.6), "4")
   expect tab.count(css(".bearing")) == 2 and tab.count(css(".pencil")) == 0
   expect words(tab) == ["Mill, facing southwest. No fix: too nearly in line with another."]
-  take_facing(tab, 185.5, "3")
+  take_bearing(tab, 185.5, "3")
   expect marked_place(tab).distance_to(start()) < 1.0
 }
 
@@ -96,10 +89,10 @@ test "case 4: the page takes her word for the wrong landmark, and she can change
   set_time_limit(120s)
 
   tab = set_out(sees_sounds: true)
-  take_facing(tab, 303.3, "3")
+  take_bearing(tab, 303.3, "3")
   expect words(tab) == ["School, facing northwest. No fix: there's no other fresh line."]
   expect heading_of_line(tab, "school").is_near(123.3, 0.2)
-  give_up(tab)
+  give_up_and_look(tab)
   expect listed(tab) == ["School, 118° to the right. You were facing the chapel."]
 
   // It's drawn the way that she faced, and not toward the school.
@@ -108,10 +101,10 @@ test "case 4: the page takes her word for the wrong landmark, and she can change
     .is_near(line[0].bearing_to(position_of(tab, ".name-chapel")), 0.01)
 
   tab.click("Try again")
-  take_facing(tab, 303.3, "3")
-  take_facing(tab, 185.5, "3")
+  take_bearing(tab, 303.3, "3")
+  take_bearing(tab, 185.5, "3")
   expect tab.count(css(".bearing")) == 1 and heading_of_line(tab, "school").is_near(5.5, 0.2)
-  give_up(tab)
+  give_up_and_look(tab)
   expect listed(tab) == ["School, 0° off."] and tab.count(css(".sighting")) == 1
 }
 
@@ -119,13 +112,13 @@ test "case 5: a bearing that's taken backward crosses nothing" {
   set_time_limit(120s)
 
   tab = set_out(sees_sounds: true)
-  take_facing(tab, 66.7, "1")
-  take_facing(tab, 303.3, "2")
+  take_bearing(tab, 66.7, "1")
+  take_bearing(tab, 303.3, "2")
   expect tab.count(css(".bearing")) == 2 and tab.count(css(".pencil")) == 0
   expect words(tab) == ["Chapel, facing northwest. No fix: there's no crossing in the valley."]
-  give_up(tab)
+  give_up_and_look(tab)
   expect listed(tab) == ["Church, 180° off. It was behind you.", "Chapel, 0° off."]
-  expect tab.texts(css("dl div")).last() == "Median error 90°"
+  expect figures(tab).last() == "Median error 90°"
 }
 
 test "case 6: a line gives a fix after 29 meters, and is faint and gives none after 31" {
@@ -133,16 +126,16 @@ test "case 6: a line gives a fix after 29 meters, and is faint and gives none af
 
   (meters, is_fresh) = each((29.0, true), (31.0, false))
   tab = set_out(sees_sounds: true)
-  take_facing(tab, 246.7, "1")
+  take_bearing(tab, 246.7, "1")
   walk(tab, meters)
   expect tab.count(css(".bearing-church.stale")) == if is_fresh { 0 } else { 1 }
 
   // The wind turns her a little on the way.
   here = start() + toward(247.8.to_radians()) * meters
-  take_facing(tab, here.bearing_to(Valley(1).village.chapel).to_degrees(), "2")
+  take_bearing(tab, here.bearing_to(Valley(1).village.chapel).to_degrees(), "2")
   if is_fresh {
     expect marked_place(tab).distance_to(here) < 2.0
-    give_up(tab)
+    give_up_and_look(tab)
     expect tab.texts(css(".miss")) == ["1 m off"]
   } else {
     expect tab.count(css(".pencil")) == 0
@@ -156,11 +149,11 @@ test "case 7: the line and the words are the same wherever she really is" {
   tab = set_out(sees_sounds: true)
   tab.press("1")
   (line, said) = (points_of(tab, ".bearing-church"), words(tab))
-  give_up(tab)
+  give_up_and_look(tab)
   tab.click("Try again")
   turn_to(tab, 180.0)
   walk(tab, 40.0)
-  take_facing(tab, 251.5, "1")
+  take_bearing(tab, 251.5, "1")
   expect said.size == 1 and words(tab) == said
 
   // A drag turns her by quarters of a degree.
@@ -191,7 +184,7 @@ test "case 8: a held key takes one bearing, the pause and the end none, and a ne
   expect listed(tab) == ["Church, 5° to the right."]
   tab.click("Try again")
   expect tab.count(css(".bearing")) == 0 and words(tab) == []
-  give_up(tab)
+  give_up_and_look(tab)
   expect tab.texts(css("dt")) == ["Time", "Walked", "By road", "From the inn"]
   expect tab.count(css("details, .sighting")) == 0
 }
@@ -203,13 +196,12 @@ test "a wrong fix and its words are the same wherever she really is" {
   tab = set_out(sees_sounds: true)
   turn_to(tab, 180.0)
   walk(tab, 60.0)
-  take_facing(tab, 246.7, "1")
-  take_facing(tab, 303.3, "2")
+  take_exact_fix(tab)
   expect marked_place(tab).distance_to(start()) < 1.0
   expect words(tab) == ["Chapel, facing northwest. From this fix, the inn is 350 m to the west."]
 
   // Only the ending knows better.
-  give_up(tab)
+  give_up_and_look(tab)
   expect points_of(tab, ".sighting:first-of-type polyline")[0] == position_of(tab, ".finish")
 }
 
@@ -266,8 +258,8 @@ test "one finger takes a bearing while another walks, and she neither stops nor 
   expect tab.count(css(".bearing-church")) == 1 and wind_angle(tab) == before
   wait(5s)
   tab.finger_up()
-  give_up(tab)
-  expect tab.texts(css("dd"))[1] == "14 m"
+  give_up_and_look(tab)
+  expect meters_of(tab, "Walked") == 14.0
 }
 
 fn covers_circle(box: BoundingBox, circle: BoundingBox) -> Bool {
@@ -285,8 +277,7 @@ test "in any window, the buttons and the words are in view, and cover neither th
   for stage in ["first prompt", "fix", "no ring"] {
     if stage == "fix" {
       tab.resize(1280, 800)
-      take_facing(tab, 246.7, "1")
-      take_facing(tab, 303.3, "2")
+      take_exact_fix(tab)
     }
 
     if stage == "no ring" { tab.click("See the sounds") }

@@ -1,9 +1,9 @@
 // What the ending says and shows, when Set out from here wouldn't start where she stands.
 import random
-import test_tabs { BrowserTab, css, wait }
+import test_tabs { css, wait }
 import ../testing/opening { set_out }
-import ../testing/reading { points_of, position_of }
-import ../testing/steering { give_up, turn_to }
+import ../testing/reading { meters_of, points_of, position_of }
+import ../testing/steering { give_up, give_up_and_look, hold, turn_to }
 import ../testing/windows { window_sizes }
 
 with test_tabs
@@ -13,28 +13,20 @@ const button = "Set out from here"
 // In so tall a window, the valley is drawn the same size whatever the summary holds.
 const tall_window = (700, 1000)
 
-fn from_the_inn(tab: BrowserTab) -> Text { tab.texts(css("dd"))[3] }
-
-fn hold(tab: BrowserTab, key: Str, time: Duration) {
-  tab.key_down(key)
-  wait(time)
-  tab.key_up(key)
-}
-
 test "in valley 682 the ending says and shows where she'd be put back, and she starts there" {
   set_time_limit(120s)
 
   tab = set_out(valley: 682, frame_rate: 1, window: tall_window)
   hold(tab, "up", 60s)
-  give_up(tab)
-  expect from_the_inn(tab) == "130 m"
+  give_up_and_look(tab)
+  expect meters_of(tab, "From the inn") == 130.0
   expect tab.texts(css(".summary p"))
     == ["Set out from here starts 52 m away, back along your track: too little can be heard here."]
   spot = position_of(tab, ".new-start")
   tab.click(button)
   expect not tab.has_text(css("main"), "back along")
-  give_up(tab)
-  expect position_of(tab, ".start") == spot and from_the_inn(tab) == "180 m"
+  give_up_and_look(tab)
+  expect position_of(tab, ".start") == spot and meters_of(tab, "From the inn") == 180.0
   expect tab.count(css(".summary p, .new-start")) == 0
 }
 
@@ -46,7 +38,7 @@ test "walk after walk, she starts where she stood unless the ending said and sho
   var rng = random.new(u64(valley)), moves = 0
   tab = set_out(valley: valley, frame_rate: 1, window: tall_window)
   hold(tab, "up", seconds)
-  give_up(tab)
+  give_up_and_look(tab)
   for _ in 0..5 {
     is_warned = tab.count(css(".summary p")) == 1
     expect is_warned == (tab.count(css(".new-start")) == 1)
@@ -58,7 +50,7 @@ test "walk after walk, she starts where she stood unless the ending said and sho
     tab.set_frame_rate(1)
     hold(tab, "right", 1s * rng.below(4))
     hold(tab, "up", 1s * rng.below(15))
-    give_up(tab)
+    give_up_and_look(tab)
     expect position_of(tab, ".start") == promised
   }
 
@@ -70,8 +62,7 @@ test "where a sleigh starts, she's told that it would be in the way, before the 
 
   tab = set_out(valley: 3, frame_rate: 1)
   hold(tab, "up", 14s)
-  tab.click("Pause")
-  tab.click("Give up and see where I am")
+  give_up(tab)
   expect tab.is_disabled(button)
   expect tab.attribute(button, "aria-describedby") == "setback"
   expect tab.texts(css("#setback"))
@@ -91,9 +82,8 @@ test "near the inn, the warning, the buttons, the spot and a figure are all in v
     hold(tab, "up", 8s)
   }
 
-  give_up(tab)
-  tab.set_frame_rate(1)
-  expect from_the_inn(tab) == "58 m"
+  give_up_and_look(tab, frame_rate: 1)
+  expect meters_of(tab, "From the inn") == 58.0
   expect tab.texts(css(".summary p"))
     == ["Set out from here starts 42 m away, back along your track: the inn is too near."]
   tab.click(css("summary"))

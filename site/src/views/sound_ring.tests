@@ -1,8 +1,7 @@
 import test_tabs { BrowserTab, css, wait }
 import ../testing/opening { set_out }
-import ../testing/reading { position_of }
+import ../testing/reading { sound_angle }
 import ../testing/steering { turn_to, walk }
-import ../world/vector { Vector, at }
 
 with test_tabs
 
@@ -54,9 +53,7 @@ test "two bells on one bearing are both legible and in their direction, whicheve
     turn_to(tab, F64(degrees))
     expect are_emblems_apart(tab)
     for (voice, bearing) in [("church_bell", 226.0), ("chapel_bell", 230.5)] {
-      spot = position_of(tab, ".sound-{voice}")
-      angle = Vector {}.bearing_to(at(spot.x, -spot.y)).to_degrees()
-      expect (F64(degrees) + angle).floor_mod(360.0).is_near(bearing, 1.0)
+      expect (F64(degrees) + sound_angle(tab, voice)).floor_mod(360.0).is_near(bearing, 1.0)
     }
   }
 }

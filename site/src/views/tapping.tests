@@ -2,7 +2,7 @@
 import test_tabs { BrowserTab, css, wait }
 import ../testing/opening { set_out }
 import ../testing/reading { position_of }
-import ../testing/steering { give_up, turn_to }
+import ../testing/steering { give_up_and_look, take_exact_fix }
 import ../world/vector { Vector, at }
 
 with test_tabs
@@ -18,11 +18,7 @@ fn slide(tab: BrowserTab, finger: Int, spot: Vector) {
 
 fn with_a_fix_on_a_phone() -> BrowserTab {
   tab = set_out(sees_sounds: true)
-  for (degrees, key) in [(246.7, "1"), (303.3, "2")] {
-    turn_to(tab, degrees)
-    tab.press(key)
-  }
-
+  take_exact_fix(tab)
   tab.resize(390, 844)
   wait(1s)
   tab
@@ -44,7 +40,7 @@ test "a pinch or a slide on the map leaves her fix where it was" {
   slide(tab, 1, at(200.0, 200.0))
   tab.finger_up()
   expect position_of(tab, ".pencil") == fix
-  give_up(tab)
+  give_up_and_look(tab)
   expect tab.texts(css(".miss")) == ["0 m off"]
 }
 

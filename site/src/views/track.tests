@@ -1,7 +1,7 @@
 import random
 import test_tabs { BoundingBox, BrowserTab, css, wait }
 import ../testing/opening { set_out }
-import ../testing/steering { give_up, tap_map }
+import ../testing/steering { give_up_and_look, tap_map }
 import ../testing/windows { window_sizes }
 
 with test_tabs
@@ -26,8 +26,7 @@ test "the whole figure of a mark at the road's west end, in the south or in a co
   ] {
     tap_map(tab, across, down)
     if has_list { tab.press("1") }
-    give_up(tab)
-    tab.set_frame_rate(1)
+    give_up_and_look(tab, frame_rate: 1)
     if has_list { tab.click(css("summary")) }
     if meters is some(right) {
       expect tab.texts(css(".miss"))[0].replace(" m off", "").to_float()?.is_near(right, 1.0)
@@ -81,8 +80,7 @@ fn mark_and_give_up(marks: [(Tenths, Tenths)], has_list: Bool) -> BrowserTab {
     wait(3s)
   }
 
-  give_up(tab)
-  tab.set_frame_rate(1)
+  give_up_and_look(tab, frame_rate: 1)
   if has_list { tab.click(css("summary")) }
   expect tab.count(css(".miss")) == marks.size
   tab

@@ -1,7 +1,7 @@
 import test_tabs { BrowserTab, css, wait }
 import ../testing/opening { open_title, set_out }
 import ../testing/reading { points_of, position_of }
-import ../testing/steering { turn_to, walk }
+import ../testing/steering { click_map, give_up, hold, take_bearing, take_exact_fix, turn_to, walk }
 import ../testing/windows { window_sizes }
 import ../world/valley { Valley }
 
@@ -37,9 +37,7 @@ test "a pencil mark can be moved until she walks on, and is judged at the end" {
 
   tab = set_out(frame_rate: 2)
   for mark in [at(-200.0, 100.0), position_of(tab, ".place-church")] {
-    tab.point_at(css(".sheet"), mark.x, mark.y)
-    tab.pointer_down()
-    tab.pointer_up()
+    click_map(tab, mark)
     expect position_of(tab, ".pencil").distance_to(mark) < 1.0
   }
 
@@ -47,8 +45,7 @@ test "a pencil mark can be moved until she walks on, and is judged at the end" {
   wait(5s)
   tab.click(css(".sheet"))
   expect tab.count(css(".pencil")) == 2
-  tab.click("Pause")
-  tab.click("Give up and see where I am")
+  give_up(tab)
   wait(7s)
 
   // She was at (160.9, 87.3), and the church is at (15.8, 24.9).
@@ -66,17 +63,12 @@ type Marking = tap | key | fix
 // Marks the map. A tap or a fix goes to one place the first time, and to another the second.
 fn mark_by(tab: BrowserTab, marking: Marking, is_first: Bool) {
   match marking {
-    :tap => {
-      tab.point_at(css(".sheet"), if is_first { -100.0 } else { 100.0 }, 0.0)
-      tab.pointer_down()
-      tab.pointer_up()
-    }
+    :tap => click_map(tab, at(if is_first { -100.0 } else { 100.0 }, 0.0))
     :key => tab.press("l")
+    :fix if is_first => take_exact_fix(tab)
     :fix => {
-      turn_to(tab, 246.7)
-      tab.press("1")
-      turn_to(tab, if is_first { 303.3 } else { 320.0 })
-      tab.press("2")
+      take_bearing(tab, 246.7, "1")
+      take_bearing(tab, 320.0, "2")
     }
   }
 }
@@ -144,8 +136,8 @@ fn choose(tab: BrowserTab, control: Str, key: Str) {
   tab.press(key)
 }
 
-// Holds a key until it has repeated so many times in all.
-fn hold(tab: BrowserTab, key: Str, times: Int) {
+// Keeps a key down until it has been heard so many times in all.
+fn repeat_key(tab: BrowserTab, key: Str, times: Int) {
   tab.key_down(key)
   for _ in 1..times { tab.key_repeat(key) }
   tab.key_up(key)
@@ -168,19 +160,14 @@ test "all that the pointer can do, from the title to the next valley, the keyboa
     ("k", 18, at(-350.0, -80.0)),
     ("l", 51, at(160.0, -80.0)),
   ] {
-    hold(tab, key, times)
+    repeat_key(tab, key, times)
     expect position_of(tab, ".pencil") == mark
   }
 
   // Once she has turned and walked on, the keys make a new mark, beginning from the last.
-  for key in ["right", "up"] {
-    tab.key_down(key)
-    wait(3s)
-    tab.key_up(key)
-  }
-
-  hold(tab, "k", 35)
-  hold(tab, "l", 20)
+  for key in ["right", "up"] { hold(tab, key, 3s) }
+  repeat_key(tab, "k", 35)
+  repeat_key(tab, "l", 20)
   expect tab.count(css(".pencil")) == 2
   expect position_of(tab, ".pencil:last-of-type") == at(350.0, 260.0)
 
