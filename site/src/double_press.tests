@@ -2,16 +2,14 @@ import test_tabs { BrowserTab, css, wait }
 import ./testing/opening { open_title, set_out }
 import ./testing/reading { has_first_prompt, position_of }
 import ./testing/steering { give_up_and_look }
+import ./testing/windows { middle_of }
 import ./world/vector { Vector, at }
 
 with test_tabs
 
 type Pointer = mouse | finger
 
-fn middle_of(tab: BrowserTab, target: Str) -> Vector {
-  box = tab.bounding_box(target)
-  at(box.x + box.width / 2.0, box.y + box.height / 2.0)
-}
+fn spot_on(tab: BrowserTab, target: Str) -> Vector { middle_of(tab.bounding_box(target)) }
 
 // The spot is in the window's pixels.
 fn press(tab: BrowserTab, pointer: Pointer, spot: Vector, held: Duration = 0s) {
@@ -33,7 +31,7 @@ fn press(tab: BrowserTab, pointer: Pointer, spot: Vector, held: Duration = 0s) {
 }
 
 fn double_press(tab: BrowserTab, pointer: Pointer, button: Str) -> Vector {
-  spot = middle_of(tab, button)
+  spot = spot_on(tab, button)
   press(tab, pointer, spot)
   wait(200ms)
   press(tab, pointer, spot)
@@ -46,14 +44,14 @@ test "a double click on Set out or Walk on doesn't mark the map, and a later cli
   tab = open_title(frame_rate: 1, window: (1280, 800))
   _ = double_press(tab, :mouse, "Set out")
   expect tab.is_visible("Valley 1") and tab.count(css(".pencil")) == 0
-  press(tab, :mouse, middle_of(tab, css(".place-inn")))
+  press(tab, :mouse, spot_on(tab, css(".place-inn")))
   mark = position_of(tab, ".pencil")
   tab.click("Pause")
   spot = double_press(tab, :mouse, "Walk on")
   expect position_of(tab, ".pencil") == mark
   wait(1s)
   press(tab, :mouse, spot)
-  expect middle_of(tab, css(".pencil")).distance_to(spot) < 1.5
+  expect spot_on(tab, css(".pencil")).distance_to(spot) < 1.5
 }
 
 test "a double tap on one of the ending's buttons takes no bearing, and a key just after it does" {
@@ -95,7 +93,7 @@ test "whatever takes the place of a button that starts a walk, a second press do
     }
 
     tab.hover(button)
-    spot = middle_of(tab, button)
+    spot = spot_on(tab, button)
     press(tab, pointer, spot)
     expect tab.count(css(".walk")) == 1 and tab.count(css("dialog")) == 0
     before = state(tab)
@@ -124,7 +122,7 @@ test "a press is ignored exactly when it's within half a second and 30 pixels of
       tab.press("i")
       before = position_of(tab, ".pencil")
       tab.press("escape")
-      spot = if is_on_button { middle_of(tab, "Walk on") } else { at(150.0, 600.0) }
+      spot = if is_on_button { spot_on(tab, "Walk on") } else { at(150.0, 600.0) }
       press(tab, pointer, spot)
       expect tab.count(css("dialog")) == 0
       wait(gap)
@@ -137,11 +135,11 @@ test "a press is ignored exactly when it's within half a second and 30 pixels of
 
 test "a press acts at once if a key began the walk, or the press before it was on the map" {
   tab = open_title(frame_rate: 1, window: (1280, 800))
-  spot = middle_of(tab, "Set out")
+  spot = spot_on(tab, "Set out")
   tab.hover("Set out")
   tab.press("enter")
   for shift in [at(0.0, 0.0), at(9.0, 0.0)] {
     press(tab, :mouse, spot + shift)
-    expect middle_of(tab, css(".pencil")).distance_to(spot + shift) < 1.5
+    expect spot_on(tab, css(".pencil")).distance_to(spot + shift) < 1.5
   }
 }

@@ -3,7 +3,7 @@ import test_tabs { BoundingBox, BrowserTab, css, wait }
 import ../testing/opening { set_out }
 import ../testing/reading { figures, meters_of, points_of, position_of, wind_angle }
 import ../testing/steering { give_up_and_look, take_bearing, take_exact_fix, turn_to, walk }
-import ../testing/windows { window_sizes }
+import ../testing/windows { are_apart, are_inside, middle_of, windows_that_fail }
 import ../world/sketch { from_map }
 import ../world/valley { Valley }
 import ../world/vector { Vector, at, toward }
@@ -263,7 +263,7 @@ test "one finger takes a bearing while another walks, and she neither stops nor 
 }
 
 fn covers_circle(box: BoundingBox, circle: BoundingBox) -> Bool {
-  middle = at(circle.x + circle.width / 2.0, circle.y + circle.height / 2.0)
+  middle = middle_of(circle)
   nearest = at(middle.x.clamp(box.x, box.x + box.width), middle.y.clamp(box.y, box.y + box.height))
   nearest.distance_to(middle) < circle.width / 2.0
 }
@@ -273,7 +273,6 @@ test "in any window, the buttons and the words are in view, and cover neither th
 
   // A touch screen has larger buttons in the header.
   tab = set_out(frame_rate: 1, has_touch_screen: each(false, true), sees_sounds: true)
-  var spoiled_in = List<(Str, Int, Int)>()
   for stage in ["first prompt", "fix", "no ring"] {
     if stage == "fix" {
       tab.resize(1280, 800)
@@ -281,24 +280,17 @@ test "in any window, the buttons and the words are in view, and cover neither th
     }
 
     if stage == "no ring" { tab.click("See the sounds") }
-    for (across, down) in window_sizes() {
-      tab.resize(across, down)
+    spoiled_in = windows_that_fail(tab, window => {
       boxes = tab.bounding_boxes(css("figure, footer button, .words, header button"))
       ring = if stage == "no ring" { none } else { tab.bounding_box(css(".horizon")) }
       expect boxes.size == 10
-      is_clear = boxes.all(box => {
-        box.x >= 0.0
-          and box.x + box.width <= F64(across)
-          and box.y >= 0.0
-          and box.y + box.height <= F64(down)
-          and min(box.width, box.height) >= 30.0
-          and boxes.count(other => other.overlaps(box)) == 1
-          and (ring.map(it => it.width >= 60.0 and not covers_circle(box, it)) else true)
-      })
+      are_inside(boxes, window)
+        and are_apart(boxes)
+        and boxes.all(box => min(box.width, box.height) >= 30.0)
+        and (ring.map(it => it.width >= 60.0 and not boxes.any(box => covers_circle(box, it)))
+          else true)
+    })
 
-      if not is_clear { spoiled_in.push((stage, across, down)) }
-    }
+    expect (stage, spoiled_in) == (stage, [])
   }
-
-  expect spoiled_in == []
 }

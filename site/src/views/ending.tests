@@ -1,8 +1,8 @@
-import test_tabs { BrowserTab, css, wait }
+import test_tabs { BoundingBox, BrowserTab, css, wait }
 import ../testing/opening { set_out }
 import ../testing/reading { figures, meters_of, points_of, position_of, sound_angle }
 import ../testing/steering { click_map, give_up, give_up_and_look, hold, turn_by }
-import ../testing/windows { window_sizes }
+import ../testing/windows { above_summary, are_inside, middle_of, resize, windows_that_fail }
 import ../world/sketch { to_map }
 import ../world/valley { Valley }
 import ../world/vector { at }
@@ -106,20 +106,21 @@ test "in any window, the whole floor of the valley shows above the summary" {
   }
 
   give_up_and_look(tab, frame_rate: 1)
-  var hidden_in = List<(Int, Int)>()
-  for (width, height) in window_sizes() {
-    tab.resize(width, height)
-    wait(1s)
-    (summary, marks) = (tab.bounding_box(css(".summary")), tab.bounding_boxes(css(".miss path")))
-    expect marks.size == 4
-    is_shown = marks.all(mark => {
-      0.0 < mark.x + mark.width / 2.0 < F64(width) and 0.0 < mark.y + mark.height / 2.0 < summary.y
-    })
+  spoiled_in = windows_that_fail(tab, settle: 1s, window => {
+    crosses = tab.bounding_boxes(css(".miss path"))
+    expect crosses.size == 4
+    are_inside(crosses, above_summary(tab, window))
+  })
 
-    if not is_shown { hidden_in.push((width, height)) }
-  }
+  expect spoiled_in == []
+}
 
-  expect (hidden_in.size, hidden_in) == (0, [])
+// Whether the summary fits across, and leaves her start and the window's top fifth in view.
+fn leaves_room(tab: BrowserTab, window: BoundingBox) -> Bool {
+  room = above_summary(tab, window)
+  0.0 < middle_of(tab.bounding_box(css(".start circle"))).y < room.height
+    and room.height > 0.2 * window.height
+    and not tab.overflows_horizontally(css(".summary"))
 }
 
 test "in any window, a long list of bearings opens by key, and leaves the track and buttons in view" {
@@ -141,16 +142,6 @@ test "in any window, a long list of bearings opens by key, and leaves the track 
   tab.press("tab")
   expect tab.is_focused(css("ol"))
 
-  var spoiled_in = List<(Int, Int)>()
-  for (width, height) in [(800, 600)] + window_sizes() {
-    tab.resize(width, height)
-    wait(1s)
-    (summary, start) = (tab.bounding_box(css(".summary")), tab.bounding_box(css(".start circle")))
-    is_shown = 0.0 < start.y + start.height / 2.0 < summary.y
-      and summary.y > 0.2 * F64(height)
-      and not tab.overflows_horizontally(css(".summary"))
-    if not is_shown { spoiled_in.push((width, height)) }
-  }
-
-  expect spoiled_in == []
+  expect leaves_room(tab, resize(tab, 800, 600, settle: 1s))
+  expect windows_that_fail(tab, settle: 1s, window => leaves_room(tab, window)) == []
 }

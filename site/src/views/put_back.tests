@@ -1,10 +1,10 @@
 // What the ending says and shows, when Set out from here wouldn't start where she stands.
 import random
-import test_tabs { css, wait }
+import test_tabs { css }
 import ../testing/opening { set_out }
 import ../testing/reading { meters_of, points_of, position_of }
 import ../testing/steering { give_up, give_up_and_look, hold, turn_to }
-import ../testing/windows { window_sizes }
+import ../testing/windows { above_summary, are_apart, are_inside, windows_that_fail }
 
 with test_tabs
 
@@ -87,26 +87,15 @@ test "near the inn, the warning, the buttons, the spot and a figure are all in v
   expect tab.texts(css(".summary p"))
     == ["Set out from here starts 42 m away, back along your track: the inn is too near."]
   tab.click(css("summary"))
-  var spoiled_in = List<(Int, Int)>()
-  for (width, height) in window_sizes() {
-    tab.resize(width, height)
-    wait(1s)
-    summary = tab.bounding_box(css(".summary"))
-    (inside, above) = (
-      tab.bounding_boxes(css(".summary :is(p, button)")),
-      tab.bounding_boxes(css(".new-start, .miss")),
-    )
-    expect (inside.size, above.size) == (4, 2)
-    is_clear = (inside + above).all(
-      box => box.x >= 0.0 and box.x + box.width <= F64(width) and box.y >= 0.0
-    )
-      and inside.all(
-        box => box.y + box.height <= F64(height) and inside.count(other => other.overlaps(box)) == 1
-      )
-      and above.all(box => box.y + box.height <= summary.y)
-      and summary.y > 0.2 * F64(height)
-    if not is_clear { spoiled_in.push((width, height)) }
-  }
+  spoiled_in = windows_that_fail(tab, settle: 1s, window => {
+    in_summary = tab.bounding_boxes(css(".summary :is(p, button)"))
+    (on_track, room) = (tab.bounding_boxes(css(".new-start, .miss")), above_summary(tab, window))
+    expect (in_summary.size, on_track.size) == (4, 2)
+    are_inside(in_summary, window)
+      and are_apart(in_summary)
+      and are_inside(on_track, room)
+      and room.height > 0.2 * window.height
+  })
 
   expect spoiled_in == []
 }

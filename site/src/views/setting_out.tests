@@ -5,7 +5,7 @@ import ../testing/reading {
   figures, has_first_prompt, meters_of, points_of, position_of, wind_angle,
 }
 import ../testing/steering { give_up_and_look, hold, take_exact_fix, turn_to, walk }
-import ../testing/windows { window_sizes }
+import ../testing/windows { are_apart, are_inside, windows_that_fail }
 
 with test_tabs
 
@@ -210,22 +210,11 @@ test "in any window, with or without a touch screen, the three buttons are in vi
   tab = set_out(has_touch_screen: each(false, true))
   tab.press("1")
   give_up_and_look(tab)
-  var spoiled_in = List<(Int, Int)>()
-  for (across, down) in window_sizes() {
-    tab.resize(across, down)
+  spoiled_in = windows_that_fail(tab, window => {
     boxes = tab.bounding_boxes(css(".summary button"))
     expect boxes.size == 3
-    is_clear = boxes.all(box => {
-      box.x >= 0.0
-        and box.x + box.width <= F64(across)
-        and box.y >= 0.0
-        and box.y + box.height <= F64(down)
-        and box.height >= 30.0
-        and boxes.count(other => other.overlaps(box)) == 1
-    })
-
-    if not is_clear { spoiled_in.push((across, down)) }
-  }
+    are_inside(boxes, window) and are_apart(boxes) and boxes.all(box => box.height >= 30.0)
+  })
 
   expect spoiled_in == []
 }

@@ -2,6 +2,7 @@ import test_tabs { BrowserTab, css, wait }
 import ../testing/opening { set_out }
 import ../testing/reading { sound_angle }
 import ../testing/steering { turn_to, walk }
+import ../testing/windows { are_apart }
 
 with test_tabs
 
@@ -38,8 +39,7 @@ test "each sound is named with its direction, and a bell's strokes are counted" 
 }
 
 fn are_emblems_apart(tab: BrowserTab) -> Bool {
-  boxes = tab.bounding_boxes(css(".sound .emblem, .sound .stroke, .head"))
-  boxes.all(box => boxes.count(other => other.overlaps(box)) == 1)
+  are_apart(tab.bounding_boxes(css(".sound .emblem, .sound .stroke, .head")))
 }
 
 test "two bells on one bearing are both legible and in their direction, whichever way she faces" {

@@ -3,6 +3,7 @@ import test_tabs { BrowserTab, css, wait }
 import ../testing/opening { set_out }
 import ../testing/reading { position_of }
 import ../testing/steering { give_up_and_look, take_exact_fix }
+import ../testing/windows { middle_of }
 import ../world/vector { Vector, at }
 
 with test_tabs
@@ -46,8 +47,7 @@ test "a pinch or a slide on the map leaves her fix where it was" {
 
 // Whether her newest mark is at this place in the window.
 fn is_marked_at(tab: BrowserTab, spot: Vector) -> Bool {
-  mark = tab.bounding_box(css(".pencil:last-of-type"))
-  at(mark.x + mark.width / 2.0, mark.y + mark.height / 2.0).distance_to(spot) < 1.5
+  middle_of(tab.bounding_box(css(".pencil:last-of-type"))).distance_to(spot) < 1.5
 }
 
 // When a second finger is on the map, as the first lands and lifts.

@@ -2,17 +2,9 @@ import random
 import test_tabs { BoundingBox, BrowserTab, css, wait }
 import ../testing/opening { set_out }
 import ../testing/steering { give_up_and_look, tap_map }
-import ../testing/windows { window_sizes }
+import ../testing/windows { above_summary, are_inside, middle_of, resize, windows_that_fail }
 
 with test_tabs
-
-// Whether all of a box is inside a window of this width, and above the summary.
-fn is_in_view(box: BoundingBox, width: Int, summary: BoundingBox) -> Bool {
-  box.x >= 0.0
-    and box.x + box.width <= F64(width)
-    and box.y >= 0.0
-    and box.y + box.height <= summary.y
-}
 
 test "the whole figure of a mark at the road's west end, in the south or in a corner can be read" {
   set_time_limit(120s)
@@ -34,11 +26,9 @@ test "the whole figure of a mark at the road's west end, in the south or in a co
     }
 
     for (width, height) in [(320, 480), (844, 390), (768, 1024), (1280, 800), (390, 844)] {
-      tab.resize(width, height)
-      wait(1s)
-      (figure, summary) = (tab.bounding_box(css(".miss text")), tab.bounding_box(css(".summary")))
-      expect (across, down, width, is_in_view(figure, width, summary))
-        == (across, down, width, true)
+      room = above_summary(tab, resize(tab, width, height, settle: 1s))
+      is_whole = are_inside([tab.bounding_box(css(".miss text"))], room)
+      expect (across, down, width, is_whole) == (across, down, width, true)
     }
 
     tab.click("Try again")
@@ -50,21 +40,18 @@ test "the whole figure of a mark at the road's west end, in the south or in a co
 type Tenths = Int where 0 <= it <= 10
 
 // Whether each figure is in view, and just over its own cross, which is in view too.
-fn shows_every_score(tab: BrowserTab, width: Int) -> Bool {
+fn shows_every_score(tab: BrowserTab, window: BoundingBox) -> Bool {
   (figures, crosses) =
     (tab.bounding_boxes(css(".miss text")), tab.bounding_boxes(css(".miss path")))
-  summary = tab.bounding_box(css(".summary"))
   expect figures.size == crosses.size
   for i, figure in figures {
     cross = crosses[i]
-    is_over_it = figure.x < cross.x + cross.width / 2.0 < figure.x + figure.width
+    is_over_it = figure.x < middle_of(cross).x < figure.x + figure.width
       and (figure.y + figure.height - cross.y).abs() < 8.0
-    if not (is_over_it and [figure, cross].all(box => is_in_view(box, width, summary))) {
-      return false
-    }
+    if not is_over_it { return false }
   }
 
-  true
+  are_inside(figures + crosses, above_summary(tab, window))
 }
 
 fn mark_and_give_up(marks: [(Tenths, Tenths)], has_list: Bool) -> BrowserTab {
@@ -96,9 +83,8 @@ test "wherever she marks, in any window, each figure is whole and just over its 
   tab = mark_and_give_up(marks, has_list: seed % 2 == 1)
   for _ in 0..4 {
     (width, height) = (320 + rng.below(1000), 320 + rng.below(700))
-    tab.resize(width, height)
-    wait(1s)
-    expect (width, height, shows_every_score(tab, width)) == (width, height, true)
+    window = resize(tab, width, height, settle: 1s)
+    expect (width, height, shows_every_score(tab, window)) == (width, height, true)
   }
 }
 
@@ -106,21 +92,12 @@ test "in a tall, narrow window, a mark low in the east has its whole figure" {
   set_time_limit(120s)
 
   tab = mark_and_give_up([(9, 10)], has_list: false)
-  tab.resize(324, 1200)
-  wait(1s)
-  expect shows_every_score(tab, 324)
+  expect shows_every_score(tab, resize(tab, 324, 1200, settle: 1s))
 }
 
 test "in any window, marks in all four corners and a long list leave every figure whole" {
   set_time_limit(120s)
 
   tab = mark_and_give_up([(0, 0), (10, 0), (0, 10), (10, 10), (5, 0)], has_list: true)
-  var spoiled_in = List<(Int, Int)>()
-  for (width, height) in window_sizes() {
-    tab.resize(width, height)
-    wait(1s)
-    if not shows_every_score(tab, width) { spoiled_in.push((width, height)) }
-  }
-
-  expect (spoiled_in.size, spoiled_in) == (0, [])
+  expect windows_that_fail(tab, settle: 1s, window => shows_every_score(tab, window)) == []
 }

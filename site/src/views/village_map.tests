@@ -2,7 +2,7 @@ import test_tabs { BrowserTab, css, wait }
 import ../testing/opening { open_title, set_out }
 import ../testing/reading { points_of, position_of }
 import ../testing/steering { click_map, give_up, hold, take_bearing, take_exact_fix, turn_to, walk }
-import ../testing/windows { window_sizes }
+import ../testing/windows { are_inside, windows_that_fail }
 import ../world/valley { Valley }
 
 with test_tabs
@@ -101,20 +101,11 @@ test "in any window, the map is a fair size, all in view, and clear of the butto
   set_time_limit(120s)
 
   tab = set_out(frame_rate: 1, sees_sounds: true)
-  var spoiled_in = List<(Int, Int)>()
-  for (across, down) in window_sizes() {
-    tab.resize(across, down)
+  spoiled_in = windows_that_fail(tab, window => {
     (map, pads) = (tab.bounding_box(css("figure")), tab.bounding_box(css(".pads")))
-    is_fair = map.width >= min(290.0, 0.4 * F64(across))
-    is_in_view = [map, pads].all(box => {
-      box.x >= 0.0
-        and box.x + box.width <= F64(across)
-        and box.y >= 0.0
-        and box.y + box.height <= F64(down)
-    })
-
-    if not is_fair or not is_in_view or map.overlaps(pads) { spoiled_in.push((across, down)) }
-  }
+    is_fair = map.width >= min(290.0, 0.4 * window.width)
+    is_fair and are_inside([map, pads], window) and not map.overlaps(pads)
+  })
 
   expect spoiled_in == []
 }
