@@ -1,4 +1,4 @@
-// The numbered tests are the ticket's cases. In the first valley she starts facing 251.5 degrees.
+// Taking bearings, and what the map and the ending make of them. In the first valley she starts facing 251.5 degrees.
 import test_tabs { BoundingBox, BrowserTab, css, wait }
 import ../testing/opening { set_out }
 import ../testing/reading { figures, meters_of, points_of, position_of, wind_angle }
@@ -30,7 +30,7 @@ fn listed(tab: BrowserTab) -> List<Text> {
 fn start() -> Vector { Valley(1).start.position }
 fn marked_place(tab: BrowserTab) -> Vector { from_map(position_of(tab, ".pencil")) }
 
-test "case 1: one bearing draws a line, and makes no mark" {
+test "one bearing draws a line, and makes no mark" {
   set_time_limit(120s)
 
   tab = set_out(sees_sounds: true)
@@ -42,7 +42,7 @@ test "case 1: one bearing draws a line, and makes no mark" {
   expect listed(tab) == ["Church, 5° to the right."]
 }
 
-test "case 2: two exact bearings mark the map where she is" {
+test "two exact bearings mark the map where she is" {
   set_time_limit(120s)
 
   tab = set_out(sees_sounds: true)
@@ -72,7 +72,7 @@ test "a fix moves a mark that she has just made, and she can move the fix" {
   expect position_of(tab, ".pencil").distance_to(fix + at(10.0, 0.0)) < 1e-9
 }
 
-test "case 3: the church and the mill are too nearly in line, and the school crosses the church" {
+test "the church and the mill are too nearly in line, and the school crosses the church" {
   set_time_limit(120s)
 
   // With the mill's line 2 degrees out, a fix that used it would be 10 meters from her.
@@ -85,7 +85,7 @@ test "case 3: the church and the mill are too nearly in line, and the school cro
   expect marked_place(tab).distance_to(start()) < 1.0
 }
 
-test "case 4: the page takes her word for the wrong landmark, and she can change her mind" {
+test "the page takes her word for the wrong landmark, and she can change her mind" {
   set_time_limit(120s)
 
   tab = set_out(sees_sounds: true)
@@ -108,7 +108,7 @@ test "case 4: the page takes her word for the wrong landmark, and she can change
   expect listed(tab) == ["School, 0° off."] and tab.count(css(".sighting")) == 1
 }
 
-test "case 5: a bearing that's taken backward crosses nothing" {
+test "a bearing that's taken backward crosses nothing" {
   set_time_limit(120s)
 
   tab = set_out(sees_sounds: true)
@@ -121,7 +121,7 @@ test "case 5: a bearing that's taken backward crosses nothing" {
   expect figures(tab).last() == "Median error 90°"
 }
 
-test "case 6: a line gives a fix after 29 meters, and is faint and gives none after 31" {
+test "a line gives a fix after 29 meters, and is faint and gives none after 31" {
   set_time_limit(120s)
 
   (meters, is_fresh) = each((29.0, true), (31.0, false))
@@ -143,7 +143,7 @@ test "case 6: a line gives a fix after 29 meters, and is faint and gives none af
   }
 }
 
-test "case 7: the line and the words are the same wherever she really is" {
+test "the line and the words are the same wherever she really is" {
   set_time_limit(120s)
 
   tab = set_out(sees_sounds: true)
@@ -162,7 +162,7 @@ test "case 7: the line and the words are the same wherever she really is" {
   for i, point in line { expect again[i].distance_to(point) < 0.7 }
 }
 
-test "case 8: a held key takes one bearing, the pause and the end none, and a new walk has none" {
+test "a held key takes one bearing, the pause and the end none, and a new walk has none" {
   set_time_limit(120s)
 
   tab = set_out(sees_sounds: true)

@@ -73,7 +73,6 @@ fn mark_by(tab: BrowserTab, marking: Marking, is_first: Bool) {
   }
 }
 
-// This is case 7 of the ticket on setting out again.
 test "a tap, a key or a fix replaces the last mark by how far she has walked, not where she is" {
   set_time_limit(120s)
 

@@ -1,33 +1,41 @@
-// The numbered tests are the cases in the ticket on setting out again. Case 7 is with the map's.
+// The button Set out from here: where the new walk starts, and what the ending says of that.
+import random
 import test_tabs { BrowserTab, becomes_true, css, wait }
 import ../testing/opening { set_out }
 import ../testing/reading {
   figures, has_first_prompt, meters_of, points_of, position_of, wind_angle,
 }
-import ../testing/steering { give_up_and_look, hold, take_exact_fix, turn_to, walk }
-import ../testing/windows { are_apart, are_inside, windows_that_fail }
+import ../testing/steering { give_up, give_up_and_look, hold, take_exact_fix, turn_to, walk }
+import ../testing/windows { above_summary, are_apart, are_inside, resize, windows_that_fail }
 
 with test_tabs
 
 const button = "Set out from here"
+
+// In so tall a window, the valley is drawn the same size whatever the summary holds.
+const tall_window = (700, 1000)
 
 fn go_south(tab: BrowserTab, meters: F64) {
   turn_to(tab, 180.0)
   walk(tab, meters)
 }
 
-// The wind is behind her, so it doesn't turn her.
-fn give_up_near_the_inn() -> BrowserTab {
-  tab = set_out(sees_sounds: true)
+// Walks straight at the first valley's inn, with the wind behind her so that it doesn't turn her.
+// If she keeps busy on the way, the ending has a mark, and a list of bearings that has to scroll.
+fn give_up_near_the_inn(tab: BrowserTab, keeps_busy: Bool = false) {
   turn_to(tab, 270.5)
   tab.set_frame_rate(1)
-  hold(tab, "up", 104s)
-  give_up_and_look(tab)
-  expect meters_of(tab, "From the inn").is_near(60.0, 2.0)
-  tab
+  if keeps_busy { tab.press("i") }
+  for _ in 0..13 {
+    if keeps_busy { tab.press("1") }
+    hold(tab, "up", 8s)
+  }
+
+  give_up_and_look(tab, frame_rate: 1)
+  expect meters_of(tab, "From the inn") == 58.0
 }
 
-test "case 1: the second ending starts where the first walk ended, and has nothing of that walk" {
+test "the second ending starts where the first walk ended, and has nothing of that walk" {
   set_time_limit(120s)
 
   tab = set_out(sees_sounds: true)
@@ -45,7 +53,7 @@ test "case 1: the second ending starts where the first walk ended, and has nothi
   expect points_of(tab, ".track.line") == [finish, finish]
 }
 
-test "case 2: she faces as she did, with a blank map, the first prompt and no bearings" {
+test "in the new walk she faces as she did, with a blank map, the first prompt and no bearings" {
   set_time_limit(120s)
 
   tab = set_out(sees_sounds: true)
@@ -66,7 +74,7 @@ test "case 2: she faces as she did, with a blank map, the first prompt and no be
   expect tab.count(css(".sighting")) == 1 and tab.count(css(".miss")) == 0
 }
 
-test "case 3: she sets out from a road, and her first steps are on packed snow" {
+test "she sets out from a road, and her first steps are on packed snow" {
   set_time_limit(120s)
 
   tab = set_out(sees_sounds: true)
@@ -87,13 +95,12 @@ test "case 3: she sets out from a road, and her first steps are on packed snow" 
   expect position_of(tab, ".start").distance_to(finish) < 0.2
 }
 
-test "case 4: 60 meters from the inn is too near, so she starts where her track was 100 from it" {
+test "58 meters from the inn is too near, so she starts where her track was 100 from it" {
   set_time_limit(120s)
 
-  // In so tall a window, the valley is drawn the same size whatever the summary holds.
-  tab = give_up_near_the_inn()
-  tab.resize(700, 1000)
-  wait(1s)
+  tab = set_out(sees_sounds: true)
+  give_up_near_the_inn(tab)
+  _ = resize(tab, tall_window.0, tall_window.1, settle: 1s)
   track = points_of(tab, ".track.line")
   tab.click(button)
   give_up_and_look(tab)
@@ -101,12 +108,12 @@ test "case 4: 60 meters from the inn is too near, so she starts where her track 
   expect track.has(position_of(tab, ".start"))
 }
 
-test "case 5: the crow flies from the new start, and at the inn she can only try that walk again" {
+test "the crow flies from the new start, and at the inn she can only try that walk again" {
   set_time_limit(120s)
 
-  tab = give_up_near_the_inn()
+  tab = set_out(sees_sounds: true)
+  give_up_near_the_inn(tab)
   tab.click(button)
-  tab.set_frame_rate(1)
   tab.key_down("up")
   expect becomes_true(40s, () => tab.is_visible("You reach the inn"))
   tab.key_up("up")
@@ -120,7 +127,7 @@ test "case 5: the crow flies from the new start, and at the inn she can only try
   expect 100.0 <= meters_of(tab, "From the inn") <= 102.0
 }
 
-test "case 6: Try again keeps the new start, and a reload or the next valley has the usual one" {
+test "Try again keeps the new start, and a reload or the next valley has the usual one" {
   set_time_limit(120s)
 
   tab = set_out(sees_sounds: true)
@@ -198,7 +205,7 @@ test "the button waits as the others do, and by keyboard she can set out again a
   }
 }
 
-test "the hints mention it" {
+test "the pause's hints mention the button" {
   tab = set_out(sees_sounds: true)
   tab.click("Pause")
   expect tab.has_text(css("dialog"), "If you give up, Set out from here")
@@ -214,6 +221,83 @@ test "in any window, with or without a touch screen, the three buttons are in vi
     boxes = tab.bounding_boxes(css(".summary button"))
     expect boxes.size == 3
     are_inside(boxes, window) and are_apart(boxes) and boxes.all(box => box.height >= 30.0)
+  })
+
+  expect spoiled_in == []
+}
+
+test "in valley 682 the ending says and shows her new start, and she starts there" {
+  set_time_limit(120s)
+
+  tab = set_out(valley: 682, frame_rate: 1, window: tall_window)
+  hold(tab, "up", 60s)
+  give_up_and_look(tab)
+  expect meters_of(tab, "From the inn") == 130.0
+  expect tab.texts(css(".summary p"))
+    == ["Set out from here starts 52 m away, back along your track: too little can be heard here."]
+  spot = position_of(tab, ".new-start")
+  tab.click(button)
+  expect not tab.has_text(css("main"), "back along")
+  give_up_and_look(tab)
+  expect position_of(tab, ".start") == spot and meters_of(tab, "From the inn") == 180.0
+  expect tab.count(css(".summary p, .new-start")) == 0
+}
+
+// In each of these valleys, the first walk ends where another can't begin.
+test "walk after walk, she starts where she stood unless the ending said and showed otherwise" {
+  set_time_limit(120s)
+
+  (valley, seconds) = each((3, 14s), (682, 70s))
+  var rng = random.new(u64(valley)), moves = 0
+  tab = set_out(valley: valley, frame_rate: 1, window: tall_window)
+  hold(tab, "up", seconds)
+  give_up_and_look(tab)
+  for _ in 0..5 {
+    is_warned = tab.count(css(".summary p")) == 1
+    expect is_warned == (tab.count(css(".new-start")) == 1)
+    (stood, track) = (position_of(tab, ".finish"), points_of(tab, ".track.line"))
+    promised = if is_warned { position_of(tab, ".new-start") } else { stood }
+    expect track.has(promised) and is_warned == (promised != stood)
+    if is_warned { moves += 1 }
+    tab.click(button)
+    tab.set_frame_rate(1)
+    hold(tab, "right", 1s * rng.below(4))
+    hold(tab, "up", 1s * rng.below(15))
+    give_up_and_look(tab)
+    expect position_of(tab, ".start") == promised
+  }
+
+  expect 0 < moves < 5
+}
+
+test "where a sleigh starts, she's told that it would be in the way, before the button can be pressed" {
+  set_time_limit(120s)
+
+  tab = set_out(valley: 3, frame_rate: 1)
+  hold(tab, "up", 14s)
+  give_up(tab)
+  expect tab.is_disabled(button)
+  expect tab.attribute(button, "aria-describedby") == "setback"
+  expect tab.texts(css("#setback"))
+    == ["Set out from here starts 3 m away, back along your track: a sleigh would be in the way."]
+}
+
+test "near the inn, the warning, the buttons, the spot and a figure are all in view in any window" {
+  set_time_limit(240s)
+
+  tab = set_out(has_touch_screen: each(false, true), sees_sounds: true)
+  give_up_near_the_inn(tab, keeps_busy: true)
+  expect tab.texts(css(".summary p"))
+    == ["Set out from here starts 42 m away, back along your track: the inn is too near."]
+  tab.click(css("summary"))
+  spoiled_in = windows_that_fail(tab, settle: 1s, window => {
+    in_summary = tab.bounding_boxes(css(".summary :is(p, button)"))
+    (on_track, room) = (tab.bounding_boxes(css(".new-start, .miss")), above_summary(tab, window))
+    expect (in_summary.size, on_track.size) == (4, 2)
+    are_inside(in_summary, window)
+      and are_apart(in_summary)
+      and are_inside(on_track, room)
+      and room.height > 0.2 * window.height
   })
 
   expect spoiled_in == []
