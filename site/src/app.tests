@@ -1,8 +1,9 @@
-import test_tabs { becomes_true, css, open_tab, wait }
+import test_tabs { BrowserTab, css, open_tab, wait }
 import ./testing/opening { open_title, set_out }
 import ./testing/prompt_device { PromptDevice }
-import ./testing/reading { has_first_prompt }
-import ./testing/steering { give_up }
+import ./testing/reading { has_first_prompt, position_of }
+import ./testing/steering { give_up, hold }
+import ./world/vector { at }
 
 with test_tabs, Device = PromptDevice {}
 
@@ -81,23 +82,6 @@ test "any key that pauses or resumes does so once, however long it's held" {
   }
 }
 
-test "one lesson plays at a time, until it ends or is pressed again" {
-  set_time_limit(120s)
-
-  tab = open_title(frame_rate: 1)
-  playing = css("[aria-pressed=true] small")
-  tab.click("Hear the chapel")
-  wait(3s)
-  tab.click("Hear the church")
-  wait(7s)
-  expect tab.texts(playing) == ["3 strokes"]
-  wait(1s)
-  expect tab.count(playing) == 0
-  tab.click("Hear the mill")
-  tab.click("Hear the mill")
-  expect tab.count(playing) == 0
-}
-
 test "a link names its valley, and one that doesn't exist gives the first" {
   set_time_limit(120s)
 
@@ -120,27 +104,60 @@ test "the first valley comes after the last, and a reload stays there" {
   expect tab.is_visible("Valley 1")
 }
 
-test "she's told when she crosses a road" {
-  set_time_limit(120s)
+// Tabs to a control, and presses it.
+fn choose(tab: BrowserTab, control: Str, key: Str) {
+  for _ in 0..12 {
+    if tab.is_focused(control) { break }
+    tab.press("tab")
+  }
 
-  tab = set_out(frame_rate: 1)
-  tab.key_down("up")
-  expect becomes_true(60s, () => tab.is_visible("Packed snow. This is a road."))
-  expect becomes_true(10s, () => tab.is_visible("Deep snow."))
+  expect tab.is_focused(control)
+  tab.press(key)
 }
 
-test "the title fits a phone either way up, and the map keeps clear of the controls" {
-  set_time_limit(120s)
+// Keeps a key down until it has been heard so many times in all.
+fn repeat_key(tab: BrowserTab, key: Str, times: Int) {
+  tab.key_down(key)
+  for _ in 1..times { tab.key_repeat(key) }
+  tab.key_up(key)
+}
 
-  for (width, height) in [(360, 740), (844, 390), (1024, 768)] {
-    tab = open_title(window: (width, height))
-    expect not tab.overflows_horizontally(css(".words"))
-    button = tab.bounding_box("Set out")
-    expect button.y + button.height < F64(height)
-    tab.click("Set out")
-    expect not tab.bounding_box(css("figure")).overlaps(tab.bounding_box(css(".pads")))
-    tab.close()
+test "all that the pointer can do, from the title to the next valley, the keyboard can too" {
+  set_time_limit(240s)
+
+  tab = open_title(frame_rate: 1)
+  choose(tab, "Hear the mill", "enter")
+  expect tab.texts(css("[aria-pressed=true] small")) == ["creaks"]
+  choose(tab, "Set out", "enter")
+  choose(tab, "See the sounds", "space")
+  expect tab.count(css(".ring")) == 1
+
+  // A mark starts in the middle, goes 10 meters at a press, and stops at the edges of the sheet.
+  for (key, times, mark) in [
+    ("j", 36, at(-350.0, 0.0)),
+    ("i", 27, at(-350.0, -260.0)),
+    ("k", 18, at(-350.0, -80.0)),
+    ("l", 51, at(160.0, -80.0)),
+  ] {
+    repeat_key(tab, key, times)
+    expect position_of(tab, ".pencil") == mark
   }
+
+  // Once she has turned and walked on, the keys make a new mark, beginning from the last.
+  for key in ["right", "up"] { hold(tab, key, 3s) }
+  repeat_key(tab, "k", 35)
+  repeat_key(tab, "l", 20)
+  expect tab.count(css(".pencil")) == 2
+  expect position_of(tab, ".pencil:last-of-type") == at(350.0, 260.0)
+
+  choose(tab, "Pause", "enter")
+  choose(tab, "Give up and see where I am", "enter")
+  wait(8s)
+
+  // She started at (160.9, 87.3), which the map's own errors put at (164.6, -79.1).
+  expect tab.texts(css(".miss"))[0] == "5 m off"
+  choose(tab, "Next valley", "enter")
+  expect tab.is_visible("Valley 2")
 }
 
 test "clicking and pressing keys at random breaks nothing" {

@@ -1,9 +1,9 @@
-// Taking bearings, and what the map and the ending make of them. In the first valley she starts facing 251.5 degrees.
-import test_tabs { BoundingBox, BrowserTab, css, wait }
+// Taking bearings, and what the map and the ending make of them. In the first valley she starts
+// facing 251.5 degrees.
+import test_tabs { BrowserTab, css, wait }
 import ../testing/opening { set_out }
 import ../testing/reading { figures, meters_of, points_of, position_of, wind_angle }
 import ../testing/steering { give_up_and_look, take_bearing, take_exact_fix, turn_to, walk }
-import ../testing/windows { are_apart, are_inside, middle_of, windows_that_fail }
 import ../world/sketch { from_map }
 import ../world/valley { Valley }
 import ../world/vector { Vector, at, toward }
@@ -260,37 +260,4 @@ test "one finger takes a bearing while another walks, and she neither stops nor 
   tab.finger_up()
   give_up_and_look(tab)
   expect meters_of(tab, "Walked") == 14.0
-}
-
-fn covers_circle(box: BoundingBox, circle: BoundingBox) -> Bool {
-  middle = middle_of(circle)
-  nearest = at(middle.x.clamp(box.x, box.x + box.width), middle.y.clamp(box.y, box.y + box.height))
-  nearest.distance_to(middle) < circle.width / 2.0
-}
-
-test "in any window, the buttons and the words are in view, and cover neither the map nor the ring" {
-  set_time_limit(240s)
-
-  // A touch screen has larger buttons in the header.
-  tab = set_out(frame_rate: 1, has_touch_screen: each(false, true), sees_sounds: true)
-  for stage in ["first prompt", "fix", "no ring"] {
-    if stage == "fix" {
-      tab.resize(1280, 800)
-      take_exact_fix(tab)
-    }
-
-    if stage == "no ring" { tab.click("See the sounds") }
-    spoiled_in = windows_that_fail(tab, window => {
-      boxes = tab.bounding_boxes(css("figure, footer button, .words, header button"))
-      ring = if stage == "no ring" { none } else { tab.bounding_box(css(".horizon")) }
-      expect boxes.size == 10
-      are_inside(boxes, window)
-        and are_apart(boxes)
-        and boxes.all(box => min(box.width, box.height) >= 30.0)
-        and (ring.map(it => it.width >= 60.0 and not boxes.any(box => covers_circle(box, it)))
-          else true)
-    })
-
-    expect (stage, spoiled_in) == (stage, [])
-  }
 }

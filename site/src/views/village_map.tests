@@ -1,7 +1,7 @@
 import test_tabs { BrowserTab, css, wait }
-import ../testing/opening { open_title, set_out }
+import ../testing/opening { set_out }
 import ../testing/reading { points_of, position_of }
-import ../testing/steering { click_map, give_up, hold, take_bearing, take_exact_fix, turn_to, walk }
+import ../testing/steering { click_map, give_up, take_bearing, take_exact_fix, turn_to, walk }
 import ../testing/windows { are_inside, windows_that_fail }
 import ../world/valley { Valley }
 
@@ -113,60 +113,4 @@ test "the map can be marked with the keyboard" {
   tab = set_out()
   tab.press("l")
   expect tab.count(css(".pencil")) == 1
-}
-
-// Tabs to a control, and presses it.
-fn choose(tab: BrowserTab, control: Str, key: Str) {
-  for _ in 0..12 {
-    if tab.is_focused(control) { break }
-    tab.press("tab")
-  }
-
-  expect tab.is_focused(control)
-  tab.press(key)
-}
-
-// Keeps a key down until it has been heard so many times in all.
-fn repeat_key(tab: BrowserTab, key: Str, times: Int) {
-  tab.key_down(key)
-  for _ in 1..times { tab.key_repeat(key) }
-  tab.key_up(key)
-}
-
-test "all that the pointer can do, from the title to the next valley, the keyboard can too" {
-  set_time_limit(240s)
-
-  tab = open_title(frame_rate: 1)
-  choose(tab, "Hear the mill", "enter")
-  expect tab.texts(css("[aria-pressed=true] small")) == ["creaks"]
-  choose(tab, "Set out", "enter")
-  choose(tab, "See the sounds", "space")
-  expect tab.count(css(".ring")) == 1
-
-  // A mark starts in the middle, goes 10 meters at a press, and stops at the edges of the sheet.
-  for (key, times, mark) in [
-    ("j", 36, at(-350.0, 0.0)),
-    ("i", 27, at(-350.0, -260.0)),
-    ("k", 18, at(-350.0, -80.0)),
-    ("l", 51, at(160.0, -80.0)),
-  ] {
-    repeat_key(tab, key, times)
-    expect position_of(tab, ".pencil") == mark
-  }
-
-  // Once she has turned and walked on, the keys make a new mark, beginning from the last.
-  for key in ["right", "up"] { hold(tab, key, 3s) }
-  repeat_key(tab, "k", 35)
-  repeat_key(tab, "l", 20)
-  expect tab.count(css(".pencil")) == 2
-  expect position_of(tab, ".pencil:last-of-type") == at(350.0, 260.0)
-
-  choose(tab, "Pause", "enter")
-  choose(tab, "Give up and see where I am", "enter")
-  wait(8s)
-
-  // She started at (160.9, 87.3), which the map's own errors put at (164.6, -79.1).
-  expect tab.texts(css(".miss"))[0] == "5 m off"
-  choose(tab, "Next valley", "enter")
-  expect tab.is_visible("Valley 2")
 }
