@@ -1,11 +1,12 @@
 import test_tabs { BoundingBox, BrowserTab, css, wait }
+import ../picture/shots { overlook, pixel_of }
 import ../testing/opening { set_out }
 import ../testing/reading { figures, meters_of, points_of, position_of, sound_angle }
-import ../testing/steering { click_map, give_up, give_up_and_look, hold, turn_by }
-import ../testing/windows { above_summary, are_inside, middle_of, resize, windows_that_fail }
-import ../world/sketch { to_map }
+import ../testing/steering { give_up, give_up_and_look, hold, turn_by }
+import ../testing/windows { above_summary, middle_of, resize, windows_that_fail }
 import ../world/valley { Valley }
-import ../world/vector { at }
+import ../world/vector { Vector, at, toward }
+import ../world/village { Village, half_height, half_width }
 
 with test_tabs
 
@@ -94,22 +95,31 @@ test "in a small window, the summary doesn't hide a start in the far south" {
   expect not tab.bounding_box(css(".start circle")).overlaps(tab.bounding_box(css(".summary")))
 }
 
+// Where the ending draws these places. It's the same picture in any window, only moved and scaled,
+// so two of its names give the rest.
+fn drawn_at(tab: BrowserTab, village: Village, places: [Vector]) -> List<Vector> {
+  camera = overlook(at(1280.0, 800.0), 0.0, [])
+  (inn, chapel) = (position_of(tab, ".name-inn"), position_of(tab, ".name-chapel"))
+  origin = pixel_of(camera, village.inn)
+  scale = inn.distance_to(chapel) / origin.distance_to(pixel_of(camera, village.chapel))
+  places.map(place => inn + (pixel_of(camera, place) - origin) * scale)
+}
+
 test "in any window, the whole floor of the valley shows above the summary" {
   set_time_limit(120s)
 
-  // Pencil marks show where the floor's four ends are drawn.
-  tab = set_out(frame_rate: 1, sees_sounds: true)
-  tab.key_down("up")
-  for end in [at(0.0, -200.0), at(0.0, 200.0), at(-300.0, 0.0), at(300.0, 0.0)] {
-    wait(3s)
-    click_map(tab, to_map(end))
-  }
-
+  // She makes no mark, since one at the floor's edge would make room for itself.
+  valley = Valley(1)
+  ways = List.filled_by(36, i => toward(F64(10 * i).to_radians()))
+  edge = ways.map(way => at(way.x * half_width, way.y * half_height))
+  tab = set_out(frame_rate: 1)
   give_up_and_look(tab, frame_rate: 1)
   spoiled_in = windows_that_fail(tab, settle: 1s, window => {
-    crosses = tab.bounding_boxes(css(".miss path"))
-    expect crosses.size == 4
-    are_inside(crosses, above_summary(tab, window))
+    start = drawn_at(tab, valley.village, [valley.start.position])[0]
+    expect start.distance_to(position_of(tab, ".start")) < 0.5
+    room = above_summary(tab, window)
+    drawn_at(tab, valley.village, edge)
+      .all(it => 0.0 < it.x < room.width and 0.0 < it.y < room.height)
   })
 
   expect spoiled_in == []

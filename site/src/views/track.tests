@@ -1,8 +1,10 @@
 import random
 import test_tabs { BoundingBox, BrowserTab, css, wait }
 import ../testing/opening { set_out }
-import ../testing/steering { give_up_and_look, tap_map }
+import ../testing/steering { click_map, give_up_and_look, tap_map }
 import ../testing/windows { above_summary, are_inside, middle_of, resize, windows_that_fail }
+import ../world/sketch { to_map }
+import ../world/vector { at }
 
 with test_tabs
 
@@ -100,4 +102,24 @@ test "in any window, marks in all four corners and a long list leave every figur
 
   tab = mark_and_give_up([(0, 0), (10, 0), (0, 10), (10, 10), (5, 0)], has_list: true)
   expect windows_that_fail(tab, settle: 1s, window => shows_every_score(tab, window)) == []
+}
+
+test "in any window, marks at the floor's four ends show above the summary" {
+  set_time_limit(120s)
+
+  tab = set_out(frame_rate: 1, sees_sounds: true)
+  tab.key_down("up")
+  for end in [at(0.0, -200.0), at(0.0, 200.0), at(-300.0, 0.0), at(300.0, 0.0)] {
+    wait(3s)
+    click_map(tab, to_map(end))
+  }
+
+  give_up_and_look(tab, frame_rate: 1)
+  spoiled_in = windows_that_fail(tab, settle: 1s, window => {
+    crosses = tab.bounding_boxes(css(".miss path"))
+    expect crosses.size == 4
+    are_inside(crosses, above_summary(tab, window))
+  })
+
+  expect spoiled_in == []
 }
