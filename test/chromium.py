@@ -85,8 +85,8 @@ class Browser:
     def click(self, label):
         self.run(f"{self.wait_for_button(label)}.click()")
 
-    def mouse(self, kind, x, y):
-        self.call("Input.dispatchMouseEvent", type=kind, x=x, y=y, button="left")
+    def mouse(self, kind, x, y, button="left"):
+        self.call("Input.dispatchMouseEvent", type=kind, x=x, y=y, button=button)
 
     def click_at(self, x, y):
         for kind in ["mouseMoved", "mousePressed", "mouseReleased"]:

@@ -38,6 +38,19 @@ def lose_the_focus_while_turning():
         expect("losing the focus doesn't open the pause", browser.has("dialog"), False)
 
 
+def hold_the_right_button_on_walk():
+    with first_visit() as browser:
+        browser.set_out_with_a_stopped_clock()
+        box = browser.run(f"{browser.wait_for_button('Walk')}.getBoundingClientRect().toJSON()")
+        middle = (box["x"] + box["width"] / 2, box["y"] + box["height"] / 2)
+        for button, walks in [("right", False), ("left", True)]:
+            browser.mouse("mousePressed", *middle, button)
+            browser.let_pass(1)
+            browser.mouse("mouseReleased", *middle, button)
+            expect(f"whether the {button} button walks her",
+                   texts(browser, ".feeling") == ["Deep snow."], walks)
+
+
 def stall_while_walking(seconds, pauses, time, walked):
     """She has walked for 5.2 seconds before the stall, which is 15 m."""
     with first_visit() as browser:
@@ -70,6 +83,7 @@ def play_with_no_sound():
 
 def main():
     lose_the_focus_while_turning()
+    hold_the_right_button_on_walk()
     stall_while_walking(3, pauses=True, time="0:05", walked="15 m")
     stall_while_walking(1.5, pauses=False, time="0:07", walked="19 m")
     play_with_no_sound()

@@ -1,7 +1,7 @@
 // These read her heading from where the ring shows the wind, and her walking from the chapel.
 import test_tabs { BrowserTab, css, wait }
 import ./testing/opening { set_out }
-import ./testing/reading { position_of, wind_angle }
+import ./testing/reading { has_first_prompt, position_of, wind_angle }
 import ./testing/steering { hold }
 
 with test_tabs
@@ -74,4 +74,38 @@ test "a pause lets go of the keys, and stops the bells' clock" {
   tab.click("Walk on")
   expect tab.count(css(".sound-church_bell .struck")) == 1
   expect is_still(tab)
+}
+
+fn is_untouched(tab: BrowserTab) -> Bool {
+  tab.count(css(".bearing, .pencil")) == 0 and has_first_prompt(tab)
+}
+
+test "a key does nothing while Ctrl, Alt or Meta is held, and acts once they're let go" {
+  set_time_limit(120s)
+
+  tab = set_out(frame_rate: 2, sees_sounds: true)
+  for modifier in ["ctrl", "alt", "meta"] {
+    tab.key_down(modifier)
+    for key in ["1", "i", "w", "d"] { hold(tab, key, 1s) }
+    tab.key_up(modifier)
+    expect (modifier, is_untouched(tab), wind_angle(tab)) == (modifier, true, first_angle)
+  }
+
+  for key in ["1", "i", "w", "d"] { hold(tab, key, 1s) }
+  expect tab.count(css(".bearing, .pencil")) == 2 and tab.is_visible("Deep snow.")
+  expect wind_angle(tab) != first_angle
+}
+
+test "the right mouse button does nothing, and nor does a click on the map's caption" {
+  set_time_limit(120s)
+
+  tab = set_out(frame_rate: 2)
+  for target in [css(".sheet"), "Take a bearing on the church", "Walk"] {
+    tab.right_click(target)
+    wait(1s)
+    expect (target, is_untouched(tab)) == (target, true)
+  }
+
+  tab.click(css("figcaption"))
+  expect is_untouched(tab)
 }

@@ -1,4 +1,4 @@
-import test_tabs { BoundingBox, BrowserTab, css, wait }
+import test_tabs { BoundingBox, BrowserTab, TestColor, css, wait }
 import ../picture/shots { overlook, pixel_of }
 import ../testing/opening { set_out }
 import ../testing/reading { figures, meters_of, points_of, position_of, sound_angle }
@@ -85,6 +85,26 @@ test "giving up shows how far she got, and trying again starts afresh" {
   second = Valley(2)
   from_the_inn = second.start.position.distance_to(second.village.inn)
   expect meters_of(tab, "From the inn") == from_the_inn.round()
+}
+
+// The colors down the middle of the picture.
+fn strip_of_picture(tab: BrowserTab) -> List<TestColor> {
+  List.filled_by(20, i => tab.color_at(css("canvas"), 640.0, 10.0 + 40.0 * F64(i)))
+}
+
+test "with reduced motion the valley is seen from above at once, and the track still comes later" {
+  set_time_limit(120s)
+
+  is_reduced = each(true, false)
+  tab = set_out(frame_rate: 2)
+  tab.set_reduced_motion(is_reduced)
+  give_up(tab)
+  wait(1s)
+  (sky, early) = (tab.color_at(css("canvas"), 2.0, 2.0), strip_of_picture(tab))
+  expect (sky.b > sky.r + 30) == is_reduced and tab.count(css(".track")) == 0
+  wait(6s)
+  expect tab.count(css(".track.line")) == 1
+  expect (strip_of_picture(tab) == early) == is_reduced
 }
 
 test "in a small window, the summary doesn't hide a start in the far south" {

@@ -22,6 +22,23 @@ test "one lesson plays at a time, until it ends or is pressed again" {
   expect tab.count(playing) == 0
 }
 
+test "the title says how to learn the sounds, and gives advice on the one that's playing" {
+  set_time_limit(120s)
+
+  tab = open_title(frame_rate: 1)
+  status = css(".lessons [role=status]")
+  expect tab.texts(status) == ["Press each one to learn its sound before you go."]
+  for (sound, words) in [
+    ("church", "Count the strokes. A bell's count never changes."),
+    ("mill", "Like every sound, it carries farther downwind."),
+    ("sleigh", "It passes from left to right. If not, swap your headphones."),
+    ("inn", "You'll hear this only when you're nearly there."),
+  ] {
+    tab.click("Hear the {sound}")
+    expect tab.texts(status) == [words]
+  }
+}
+
 test "the title fits a phone either way up, and the map keeps clear of the controls" {
   set_time_limit(120s)
 

@@ -1,6 +1,6 @@
 import test_tabs { BoundingBox, becomes_true, css }
 import ../testing/opening { set_out }
-import ../testing/steering { take_exact_fix }
+import ../testing/steering { hold, take_exact_fix, turn_to }
 import ../testing/windows { are_apart, are_inside, middle_of, windows_that_fail }
 import ../world/vector { at }
 
@@ -13,6 +13,19 @@ test "she's told when she crosses a road" {
   tab.key_down("up")
   expect becomes_true(60s, () => tab.is_visible("Packed snow. This is a road."))
   expect becomes_true(10s, () => tab.is_visible("Deep snow."))
+}
+
+test "she's told when she comes to the chapel's wall, or to the mountains" {
+  set_time_limit(120s)
+
+  (degrees, time, words) = each(
+    (306.0, 20s, "The chapel looms out of the snow."),
+    (0.0, 40s, "The ground climbs too steeply here. Turn back."),
+  )
+  tab = set_out(frame_rate: 1, sees_sounds: true)
+  turn_to(tab, degrees)
+  hold(tab, "up", time)
+  expect tab.texts(css(".feeling")) == [words]
 }
 
 fn covers_circle(box: BoundingBox, circle: BoundingBox) -> Bool {
