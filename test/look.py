@@ -57,7 +57,7 @@ def faint_shapes(browser, theme):
     browser.key("keyUp", "ArrowUp")
     browser.press("3")
     browser.click_at(150, 600)
-    browser.wait_for(".stale + .bearing + .pencil + .pencil")
+    browser.wait_for(".stale + .bearing + .mark + .mark")
 
     # A road's middle and the track's halo are the ground that their lines are seen against.
     shapes = ":is(text, tspan, path, polyline, circle):not(.road, .halo)"
@@ -65,7 +65,7 @@ def faint_shapes(browser, theme):
     browser.click("Pause")
     browser.click("Give up")
     browser.let_pass(8)
-    browser.wait_for(".sighting ~ .new-start ~ .miss")
+    browser.wait_for(".scored-bearing ~ .new-start ~ .scored-mark")
     return faint + look_at(f".ending {shapes}")
 
 
@@ -82,7 +82,7 @@ def pinch(browser):
         browser.call("Input.dispatchTouchEvent", type=kind, touchPoints=fingers)
     browser.call("Input.dispatchTouchEvent", type="touchEnd", touchPoints=[])
     eventually("a pinch enlarges the map", lambda: browser.run("visualViewport.scale > 1.5"))
-    if browser.has(".pencil"):
+    if browser.has(".mark"):
         sys.exit("failed: a pinch marked the map")
 
 

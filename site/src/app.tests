@@ -140,22 +140,22 @@ test "all that the pointer can do, from the title to the next valley, the keyboa
     ("l", 51, at(160.0, -80.0)),
   ] {
     repeat_key(tab, key, times)
-    expect position_of(tab, ".pencil") == mark
+    expect position_of(tab, ".mark") == mark
   }
 
   // Once she has turned and walked on, the keys make a new mark, beginning from the last.
   for key in ["right", "up"] { hold(tab, key, 3s) }
   repeat_key(tab, "k", 35)
   repeat_key(tab, "l", 20)
-  expect tab.count(css(".pencil")) == 2
-  expect position_of(tab, ".pencil:last-of-type") == at(350.0, 260.0)
+  expect tab.count(css(".mark")) == 2
+  expect position_of(tab, ".mark:last-of-type") == at(350.0, 260.0)
 
   choose(tab, "Pause", "enter")
   choose(tab, "Give up and see where I am", "enter")
   wait(8s)
 
   // She started at (160.9, 87.3), which the map's own errors put at (164.6, -79.1).
-  expect tab.texts(css(".miss"))[0] == "5 m off"
+  expect tab.texts(css(".scored-mark"))[0] == "5 m off"
   choose(tab, "Next valley", "enter")
   expect tab.is_visible("Valley 2")
 }

@@ -77,7 +77,7 @@ test "a pause lets go of the keys, and stops the bells' clock" {
 }
 
 fn is_untouched(tab: BrowserTab) -> Bool {
-  tab.count(css(".bearing, .pencil")) == 0 and has_first_prompt(tab)
+  tab.count(css(".bearing, .mark")) == 0 and has_first_prompt(tab)
 }
 
 test "a key does nothing while Ctrl, Alt or Meta is held, and acts once they're let go" {
@@ -92,7 +92,7 @@ test "a key does nothing while Ctrl, Alt or Meta is held, and acts once they're 
   }
 
   for key in ["1", "i", "w", "d"] { hold(tab, key, 1s) }
-  expect tab.count(css(".bearing, .pencil")) == 2 and tab.is_visible("Deep snow.")
+  expect tab.count(css(".bearing, .mark")) == 2 and tab.is_visible("Deep snow.")
   expect wind_angle(tab) != first_angle
 }
 

@@ -43,15 +43,15 @@ test "a double click on Set out or Walk on doesn't mark the map, and a later cli
 
   tab = open_title(frame_rate: 1, window: (1280, 800))
   _ = double_press(tab, :mouse, "Set out")
-  expect tab.is_visible("Valley 1") and tab.count(css(".pencil")) == 0
+  expect tab.is_visible("Valley 1") and tab.count(css(".mark")) == 0
   press(tab, :mouse, spot_on(tab, css(".place-inn")))
-  mark = position_of(tab, ".pencil")
+  mark = position_of(tab, ".mark")
   tab.click("Pause")
   spot = double_press(tab, :mouse, "Walk on")
-  expect position_of(tab, ".pencil") == mark
+  expect position_of(tab, ".mark") == mark
   wait(1s)
   press(tab, :mouse, spot)
-  expect spot_on(tab, css(".pencil")).distance_to(spot) < 1.5
+  expect spot_on(tab, css(".mark")).distance_to(spot) < 1.5
 }
 
 test "a double tap on one of the ending's buttons takes no bearing, and a key just after it does" {
@@ -63,10 +63,10 @@ test "a double tap on one of the ending's buttons takes no bearing, and a key ju
   tab.tap("Take a bearing on the church")
   give_up_and_look(tab)
   _ = double_press(tab, :finger, button)
-  expect tab.count(css(".pencil, .bearing")) == 0
+  expect tab.count(css(".mark, .bearing")) == 0
   expect has_first_prompt(tab)
   give_up_and_look(tab)
-  expect tab.count(css("details, .sighting")) == 0
+  expect tab.count(css("details, .scored-bearing")) == 0
   tab.tap(button)
   wait(100ms)
   tab.press("1")
@@ -75,7 +75,7 @@ test "a double tap on one of the ending's buttons takes no bearing, and a key ju
 
 // All that a press on the walk's screen could change.
 fn state(tab: BrowserTab) -> (Text, Int) {
-  (tab.screen(), tab.count(css(".pencil, .held, footer :focus")))
+  (tab.screen(), tab.count(css(".mark, .held, footer :focus")))
 }
 
 // The second press outlasts the half second, since a tap's click comes only as the finger lifts.
@@ -120,14 +120,14 @@ test "a press is ignored exactly when it's within half a second and 30 pixels of
   ] {
     for is_on_button in [true, false] {
       tab.press("i")
-      before = position_of(tab, ".pencil")
+      before = position_of(tab, ".mark")
       tab.press("escape")
       spot = if is_on_button { spot_on(tab, "Walk on") } else { at(150.0, 600.0) }
       press(tab, pointer, spot)
       expect tab.count(css("dialog")) == 0
       wait(gap)
       press(tab, pointer, spot + shift)
-      expect (gap, shift, position_of(tab, ".pencil") != before) == (gap, shift, marks)
+      expect (gap, shift, position_of(tab, ".mark") != before) == (gap, shift, marks)
       wait(1s)
     }
   }
@@ -140,6 +140,6 @@ test "a press acts at once if a key began the walk, or the press before it was o
   tab.press("enter")
   for shift in [at(0.0, 0.0), at(9.0, 0.0)] {
     press(tab, :mouse, spot + shift)
-    expect spot_on(tab, css(".pencil")).distance_to(spot + shift) < 1.5
+    expect spot_on(tab, css(".mark")).distance_to(spot + shift) < 1.5
   }
 }

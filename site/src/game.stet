@@ -1,16 +1,17 @@
 // The state of the game, and the only ways to change it.
 import router
 import ./controls
-import ./world/chart { Chart, Line }
-import ./world/fix { describe, try_for_fix }
-import ./world/guesses { Guess, add_guess }
 import ./world/hearing { Listener }
 import ./world/journey { Journey }
+import ./world/map/chart { Bearing, Chart }
+import ./world/map/fix { describe, try_for_fix }
+import ./world/map/mark { Mark }
 import ./world/outset { next_start, setback_of }
+import ./world/scores/scored_bearing { ScoredBearing, add_bearing }
+import ./world/scores/scored_mark { ScoredMark, add_mark }
 import ./world/sketch { to_map }
 import ./world/valley { Number, Valley, last_number }
 import ./world/vector { Vector }
-import ./world/verdicts { Bearing, add_bearing }
 import ./world/village { Place }
 
 // A longer gap between frames means that the device was asleep.
@@ -25,7 +26,7 @@ pub var number: Number = number_in_address() else 1
 pub live next_number: Number = @number % last_number + 1
 pub live valley = Valley(@number)
 pub var journey = Journey(@valley.start)
-pub var pencil_marks: List<Guess> = []
+pub live marks = @scored_marks.map(scored => scored.mark)
 pub var chart = Chart()
 pub var walks_begun = 0
 
@@ -33,7 +34,8 @@ pub var walks_begun = 0
 pub var reports: List<Text> = []
 
 // These know where she really stood, so they're only for the ending.
-pub var bearings: List<Bearing> = []
+pub var scored_marks: List<ScoredMark> = []
+pub var scored_bearings: List<ScoredBearing> = []
 pub live setback = if @phase == :ended { setback_of(@valley, @journey) } else { none }
 
 // The seconds spent on the title, or since the walk ended.
@@ -63,10 +65,10 @@ pub fn set_out_from_here() { begin_at(next_start(@valley, @journey)) }
 
 fn begin_at(start: Listener) {
   @journey = Journey(start)
-  @pencil_marks = []
+  @scored_marks = []
   @chart = Chart()
   @reports = []
-  @bearings = []
+  @scored_bearings = []
   @walks_begun += 1
   @lingered = 0.0
   enter(:walking)
@@ -88,20 +90,20 @@ pub fn turn(angle: F64) {
   if @phase == :walking { @journey.turn(angle) }
 }
 
-pub fn guess(mark: Vector) {
+pub fn mark_map(spot: Vector) {
   if @phase != :walking { return }
-  truth = @journey.traveler.position
-  add_guess(edit @pencil_marks, Guess { mark, walked: @journey.meters, truth })
+  mark = Mark { spot, walked: @journey.meters }
+  add_mark(edit @scored_marks, ScoredMark { mark, truth: @journey.traveler.position })
 }
 
 pub fn take_bearing(landmark: Place) {
   if @phase != :walking { return }
-  line = Line { landmark, facing: @journey.traveler.heading, walked: @journey.meters }
-  outcome = try_for_fix(@valley.village, @chart, line)
-  @chart.draw(line)
-  @reports.push(describe(@valley.village, line, outcome))
-  if outcome is :fix(point) { guess(to_map(point)) }
-  add_bearing(edit @bearings, Bearing { line, truth: @journey.traveler.position })
+  bearing = Bearing { landmark, facing: @journey.traveler.heading, walked: @journey.meters }
+  outcome = try_for_fix(@valley.village, @chart, bearing)
+  @chart.draw(bearing)
+  @reports.push(describe(@valley.village, bearing, outcome))
+  if outcome is :fix(point) { mark_map(to_map(point)) }
+  add_bearing(edit @scored_bearings, ScoredBearing { bearing, truth: @journey.traveler.position })
 }
 
 fn enter(next: Phase) {

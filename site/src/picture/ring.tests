@@ -1,6 +1,6 @@
 import ../world/captions { captions_for }
-import ../world/chart { spot_in }
 import ../world/hearing { Listener }
+import ../world/map/chart { spot_in }
 import ../world/valley { Number, Valley }
 import ../world/vector { turn_between }
 

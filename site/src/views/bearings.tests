@@ -28,7 +28,7 @@ fn listed(tab: BrowserTab) -> List<Text> {
 }
 
 fn start() -> Vector { Valley(1).start.position }
-fn marked_place(tab: BrowserTab) -> Vector { from_map(position_of(tab, ".pencil")) }
+fn marked_place(tab: BrowserTab) -> Vector { from_map(position_of(tab, ".mark")) }
 
 test "one bearing draws a line, and makes no mark" {
   set_time_limit(120s)
@@ -36,7 +36,7 @@ test "one bearing draws a line, and makes no mark" {
   tab = set_out(sees_sounds: true)
   tab.press("1")
   expect heading_of_line(tab, "church").is_near(71.5, 0.1)
-  expect tab.count(css(".bearing")) == 1 and tab.count(css(".pencil")) == 0
+  expect tab.count(css(".bearing")) == 1 and tab.count(css(".mark")) == 0
   expect words(tab) == ["Church, facing west. No fix: there's no other fresh line."]
   give_up_and_look(tab)
   expect listed(tab) == ["Church, 5° to the right."]
@@ -50,12 +50,12 @@ test "two exact bearings mark the map where she is" {
   expect marked_place(tab).distance_to(start()) < 1.0
   expect words(tab) == ["Chapel, facing northwest. From this fix, the inn is 350 m to the west."]
   give_up_and_look(tab)
-  expect tab.texts(css(".miss")) == ["0 m off"]
+  expect tab.texts(css(".scored-mark")) == ["0 m off"]
   expect figures(tab).last() == "Median error 0°"
 
   // Exact bearings are drawn from where she stood to their landmarks.
   for number, landmark in ["church", "chapel"] {
-    line = points_of(tab, ".sighting:nth-of-type({number + 1}) polyline")
+    line = points_of(tab, ".scored-bearing:nth-of-type({number + 1}) polyline")
     expect line[0] == position_of(tab, ".start")
     expect line[1].distance_to(position_of(tab, ".name-{landmark}")) < 1.0
   }
@@ -67,9 +67,9 @@ test "a fix moves a mark that she has just made, and she can move the fix" {
   tab = set_out(sees_sounds: true)
   tab.press("l")
   take_exact_fix(tab)
-  fix = position_of(tab, ".pencil")
+  fix = position_of(tab, ".mark")
   tab.press("l")
-  expect position_of(tab, ".pencil").distance_to(fix + at(10.0, 0.0)) < 1e-9
+  expect position_of(tab, ".mark").distance_to(fix + at(10.0, 0.0)) < 1e-9
 }
 
 test "the church and the mill are too nearly in line, and the school crosses the church" {
@@ -79,7 +79,7 @@ test "the church and the mill are too nearly in line, and the school crosses the
   tab = set_out(sees_sounds: true)
   take_bearing(tab, 246.7, "1")
   take_bearing(tab, each(229.6, 227.6), "4")
-  expect tab.count(css(".bearing")) == 2 and tab.count(css(".pencil")) == 0
+  expect tab.count(css(".bearing")) == 2 and tab.count(css(".mark")) == 0
   expect words(tab) == ["Mill, facing southwest. No fix: too nearly in line with another."]
   take_bearing(tab, 185.5, "3")
   expect marked_place(tab).distance_to(start()) < 1.0
@@ -96,7 +96,7 @@ test "the page takes her word for the wrong landmark, and she can change her min
   expect listed(tab) == ["School, 118° to the right. You were facing the chapel."]
 
   // It's drawn the way that she faced, and not toward the school.
-  line = points_of(tab, ".sighting polyline")
+  line = points_of(tab, ".scored-bearing polyline")
   expect line[0].bearing_to(line[1])
     .is_near(line[0].bearing_to(position_of(tab, ".name-chapel")), 0.01)
 
@@ -105,7 +105,7 @@ test "the page takes her word for the wrong landmark, and she can change her min
   take_bearing(tab, 185.5, "3")
   expect tab.count(css(".bearing")) == 1 and heading_of_line(tab, "school").is_near(5.5, 0.2)
   give_up_and_look(tab)
-  expect listed(tab) == ["School, 0° off."] and tab.count(css(".sighting")) == 1
+  expect listed(tab) == ["School, 0° off."] and tab.count(css(".scored-bearing")) == 1
 }
 
 test "a bearing that's taken backward crosses nothing" {
@@ -114,7 +114,7 @@ test "a bearing that's taken backward crosses nothing" {
   tab = set_out(sees_sounds: true)
   take_bearing(tab, 66.7, "1")
   take_bearing(tab, 303.3, "2")
-  expect tab.count(css(".bearing")) == 2 and tab.count(css(".pencil")) == 0
+  expect tab.count(css(".bearing")) == 2 and tab.count(css(".mark")) == 0
   expect words(tab) == ["Chapel, facing northwest. No fix: there's no crossing in the valley."]
   give_up_and_look(tab)
   expect listed(tab) == ["Church, 180° off. It was behind you.", "Chapel, 0° off."]
@@ -136,9 +136,9 @@ test "a line gives a fix after 29 meters, and is faint and gives none after 31" 
   if is_fresh {
     expect marked_place(tab).distance_to(here) < 2.0
     give_up_and_look(tab)
-    expect tab.texts(css(".miss")) == ["1 m off"]
+    expect tab.texts(css(".scored-mark")) == ["1 m off"]
   } else {
-    expect tab.count(css(".pencil")) == 0
+    expect tab.count(css(".mark")) == 0
     expect words(tab) == ["Chapel, facing northwest. No fix: there's no other fresh line."]
   }
 }
@@ -186,7 +186,7 @@ test "a held key takes one bearing, the pause and the end none, and a new walk h
   expect tab.count(css(".bearing")) == 0 and words(tab) == []
   give_up_and_look(tab)
   expect tab.texts(css("dt")) == ["Time", "Walked", "By road", "From the inn"]
-  expect tab.count(css("details, .sighting")) == 0
+  expect tab.count(css("details, .scored-bearing")) == 0
 }
 
 test "a wrong fix and its words are the same wherever she really is" {
@@ -202,7 +202,7 @@ test "a wrong fix and its words are the same wherever she really is" {
 
   // Only the ending knows better.
   give_up_and_look(tab)
-  expect points_of(tab, ".sighting:first-of-type polyline")[0] == position_of(tab, ".finish")
+  expect points_of(tab, ".scored-bearing:first-of-type polyline")[0] == position_of(tab, ".finish")
 }
 
 test "the first prompt and the hints explain bearings" {

@@ -2,7 +2,7 @@
 import page
 import ../game
 import ../world/journey { Journey }
-import ../world/verdicts { median_error }
+import ../world/scores/scored_bearing { median_error }
 import ./landscape
 import ./track { Track }
 
@@ -44,12 +44,12 @@ pub view Ending() {
         }
       </div>
       if game.setback is some(setback) { <p id="setback">{setback.warning()}</p> }
-      if not game.bearings.is_empty() {
+      if not game.scored_bearings.is_empty() {
         <details on.toggle={@list_toggles += 1}>
           <summary>"Your bearings"</summary>
           // It scrolls if it's long, so the keyboard has to be able to reach it.
           <ol tabindex="0" aria-label="How far from each landmark you faced">
-            for i, bearing in game.bearings key i { <li>{bearing.verdict(game.valley)}</li> }
+            for i, scored in game.scored_bearings key i { <li>{scored.verdict(game.valley)}</li> }
           </ol>
         </details>
       }
@@ -69,7 +69,7 @@ view Figures(journey: Journey) {
     } else {
       <Figure label="From the inn" value={meters(game.valley.village.inn.distance_to(here))}/>
     }
-    if median_error(game.valley.village, game.bearings) is some(degrees) {
+    if median_error(game.valley.village, game.scored_bearings) is some(degrees) {
       <Figure label="Median error" value="{degrees.to_fixed(0)}°"/>
     }
   </dl>

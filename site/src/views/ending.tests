@@ -168,7 +168,7 @@ test "in any window, a long list of bearings opens by key, and leaves the track 
   for _ in 0..4 { tab.press("tab") }
   tab.press("enter")
   wait(1s)
-  expect tab.count(css("li")) == 20 and tab.texts(css(".sighting")).last() == "20"
+  expect tab.count(css("li")) == 20 and tab.texts(css(".scored-bearing")).last() == "20"
   tab.press("tab")
   expect tab.is_focused(css("ol"))
 

@@ -19,7 +19,7 @@ live scenery = Scenery(game.valley.village, game.number)
 pub fn keep_above(top: F64) { @covered = @screen.y - top }
 
 fn marked_places() -> List<Vector> {
-  var places = game.pencil_marks.map(guess => guess.place())
+  var places = game.marks.map(mark => mark.place())
   if game.setback is some(setback) { places.push(setback.spot) }
   places
 }

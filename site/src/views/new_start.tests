@@ -60,7 +60,7 @@ test "in the new walk she faces as she did, with a blank map, the first prompt a
   take_exact_fix(tab)
   go_south(tab, 40.0)
   turn_to(tab, 0.0)
-  (traces, wind) = (css(".pencil, .bearing, .report span"), wind_angle(tab))
+  (traces, wind) = (css(".mark, .bearing, .report span"), wind_angle(tab))
   expect tab.count(traces) == 4 and not has_first_prompt(tab)
   give_up_and_look(tab)
   tab.click(button)
@@ -71,7 +71,7 @@ test "in the new walk she faces as she did, with a blank map, the first prompt a
   give_up_and_look(tab)
   tab.click(css("summary"))
   expect tab.texts(css("li")) == ["Church, 99° to the right."]
-  expect tab.count(css(".sighting")) == 1 and tab.count(css(".miss")) == 0
+  expect tab.count(css(".scored-bearing")) == 1 and tab.count(css(".scored-mark")) == 0
 }
 
 test "she sets out from a road, and her first steps are on packed snow" {
@@ -292,7 +292,8 @@ test "near the inn, the warning, the buttons, the spot and a figure are all in v
   tab.click(css("summary"))
   spoiled_in = windows_that_fail(tab, settle: 1s, window => {
     in_summary = tab.bounding_boxes(css(".summary :is(p, button)"))
-    (on_track, room) = (tab.bounding_boxes(css(".new-start, .miss")), above_summary(tab, window))
+    (on_track, room) =
+      (tab.bounding_boxes(css(".new-start, .scored-mark")), above_summary(tab, window))
     expect (in_summary.size, on_track.size) == (4, 2)
     are_inside(in_summary, window)
       and are_apart(in_summary)

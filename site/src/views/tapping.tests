@@ -29,25 +29,25 @@ test "a pinch or a slide on the map leaves her fix where it was" {
   set_time_limit(120s)
 
   tab = with_a_fix_on_a_phone()
-  fix = position_of(tab, ".pencil")
+  fix = position_of(tab, ".mark")
   land(tab, 1, at(160.0, 200.0))
   land(tab, 2, at(220.0, 200.0))
   slide(tab, 1, at(110.0, 200.0))
   slide(tab, 2, at(270.0, 200.0))
   tab.finger_up(finger: 1)
   tab.finger_up(finger: 2)
-  expect position_of(tab, ".pencil") == fix
+  expect position_of(tab, ".mark") == fix
   land(tab, 1, at(160.0, 200.0))
   slide(tab, 1, at(200.0, 200.0))
   tab.finger_up()
-  expect position_of(tab, ".pencil") == fix
+  expect position_of(tab, ".mark") == fix
   give_up_and_look(tab)
-  expect tab.texts(css(".miss")) == ["0 m off"]
+  expect tab.texts(css(".scored-mark")) == ["0 m off"]
 }
 
 // Whether her newest mark is at this place in the window.
 fn is_marked_at(tab: BrowserTab, spot: Vector) -> Bool {
-  middle_of(tab.bounding_box(css(".pencil:last-of-type"))).distance_to(spot) < 1.5
+  middle_of(tab.bounding_box(css(".mark:last-of-type"))).distance_to(spot) < 1.5
 }
 
 // When a second finger is on the map, as the first lands and lifts.
@@ -71,20 +71,20 @@ test "a finger marks the map exactly when it lifts within 10 pixels, and was alo
     (at(8.0, -8.0), false), (at(40.0, 0.0), false), (at(10.0, 0.0), true),
   ] {
     spot.x += 30.0
-    before = position_of(tab, ".pencil:last-of-type")
+    before = position_of(tab, ".mark:last-of-type")
     land(tab, 1, spot)
     if slip != Vector {} { slide(tab, 1, spot + slip) }
-    expect position_of(tab, ".pencil:last-of-type") == before
+    expect position_of(tab, ".mark:last-of-type") == before
     tab.finger_up()
     expect (slip, is_marked_at(tab, spot)) == (slip, marks)
-    expect marks or position_of(tab, ".pencil:last-of-type") == before
+    expect marks or position_of(tab, ".mark:last-of-type") == before
   }
 
   caption = tab.bounding_box(css("figcaption"))
   for company in Company.all {
     for other in [at(300.0, 250.0), at(200.0, caption.y + 15.0)] {
       spot.x -= 25.0
-      before = position_of(tab, ".pencil:last-of-type")
+      before = position_of(tab, ".mark:last-of-type")
       for moment in 0..3 {
         if company.lands == moment { land(tab, 2, other) }
         if company.lifts == moment { tab.finger_up(finger: 2) }
@@ -92,7 +92,7 @@ test "a finger marks the map exactly when it lifts within 10 pixels, and was alo
         if moment == 1 { tab.finger_up() }
       }
 
-      expect (company, position_of(tab, ".pencil:last-of-type")) == (company, before)
+      expect (company, position_of(tab, ".mark:last-of-type")) == (company, before)
 
       // Nothing is left over to spoil her next tap.
       land(tab, 1, spot)
@@ -106,14 +106,14 @@ test "a touch that's interrupted, paused or on the caption marks nothing, and th
   set_time_limit(120s)
 
   tab = with_a_fix_on_a_phone()
-  (fix, spot) = (position_of(tab, ".pencil"), at(100.0, 150.0))
+  (fix, spot) = (position_of(tab, ".mark"), at(100.0, 150.0))
   land(tab, 1, spot)
   tab.cancel_touch()
   tab.tap(css("figcaption"))
   land(tab, 1, spot)
   tab.press("escape")
   tab.finger_up()
-  expect position_of(tab, ".pencil") == fix
+  expect position_of(tab, ".mark") == fix
   tab.press("escape")
   wait(1s)
   land(tab, 1, spot)

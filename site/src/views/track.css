@@ -41,7 +41,7 @@ text {
   animation: appear 0.4s 3.8s backwards;
 }
 
-.tie, .miss {
+.tie, .scored-mark {
   fill: currentColor;
   stroke: currentColor;
   stroke-linecap: round;
@@ -50,10 +50,10 @@ text {
 }
 
 .tie polyline { stroke-width: 1.3; stroke-dasharray: 1 4 }
-.miss path { stroke-width: 2 }
+.scored-mark path { stroke-width: 2 }
 
-.sighting { color: #2f5fa8; fill: currentColor; font-size: 0.85em; animation: appear 0.8s backwards }
-.sighting polyline { stroke: currentColor; stroke-width: 1.5; stroke-linecap: round }
+.scored-bearing { color: #2f5fa8; fill: currentColor; font-size: 0.85em; animation: appear 0.8s backwards }
+.scored-bearing polyline { stroke: currentColor; stroke-width: 1.5; stroke-linecap: round }
 
 @keyframes retrace {
   from { stroke-dashoffset: 1 }

@@ -1,9 +1,9 @@
 // Her actual track and the names of the places, laid over the valley once the snow has cleared.
 import ../game
 import ../picture/shots
-import ../world/guesses { Guess }
+import ../world/scores/scored_bearing { ScoredBearing }
+import ../world/scores/scored_mark { ScoredMark }
 import ../world/vector { Vector, toward }
-import ../world/verdicts { Bearing }
 import ../world/village { Place }
 import ./drawing { polyline }
 import ./landscape
@@ -21,10 +21,16 @@ pub view Track() {
   line = polyline(track)
 
   // A first fix or the new start is often right at the start, and has its own label above it.
-  start_label = if game.bearings.is_empty() and game.setback is none { "-0.8em" } else { "1.4em" }
+  start_label = if game.scored_bearings.is_empty() and game.setback is none {
+    "-0.8em"
+  } else {
+    "1.4em"
+  }
 
   <svg class="layer" role="img" aria-label="Your track across the valley">
-    for i, bearing in game.bearings key i { <Sighting bearing={bearing} number={i + 1}/> }
+    for i, scored in game.scored_bearings key i {
+      <ScoredBearingLine scored={scored} number={i + 1}/>
+    }
     for place in Place.all {
       site = game.valley.village.site(place)
       <Pin class="name name-{place.name}" spot={pixel(site)}>
@@ -33,7 +39,7 @@ pub view Track() {
     }
     <polyline class="track halo" points={line} pathLength="1"/>
     <polyline class="track line" points={line} pathLength="1"/>
-    for i, guess in game.pencil_marks key i { <Tie guess={guess}/> }
+    for i, scored in game.scored_marks key i { <ScoredMarkTie scored={scored}/> }
     <Pin class="start" spot={track[0]}><circle r="5"/><text y={start_label}>"Start"</text></Pin>
     <Pin class="finish" spot={track[track.size - 1]}><circle r="5"/></Pin>
     if game.setback is some(setback) {
@@ -43,17 +49,17 @@ pub view Track() {
       </Pin>
     }
     // These come last, since a figure that had a digit covered would read as a smaller one.
-    for i, guess in game.pencil_marks key i { <Miss guess={guess}/> }
+    for i, scored in game.scored_marks key i { <ScoredMarkCross scored={scored}/> }
   </svg>
 }
 
 // The way that she faced, from where she really stood. It's as long as the way to the landmark that
 // she named, so an exact one ends there. Its number is the one that it has in the list.
-view Sighting(bearing: Bearing, number: Int) {
-  length = bearing.truth.distance_to(game.valley.village.site(bearing.line.landmark))
-  (from, to) = (pixel(bearing.truth), pixel(bearing.truth + toward(bearing.line.facing) * length))
+view ScoredBearingLine(scored: ScoredBearing, number: Int) {
+  length = scored.truth.distance_to(game.valley.village.site(scored.bearing.landmark))
+  (from, to) = (pixel(scored.truth), pixel(scored.truth + toward(scored.bearing.facing) * length))
 
-  <g class="sighting">
+  <g class="scored-bearing">
     <polyline points={polyline([from, to])}/>
     <circle cx={from.x} cy={from.y} r="2.5"/>
     <Pin spot={from.part_way(to, 0.7)}><text y="0.35em">"{number}"</text></Pin>
@@ -61,8 +67,8 @@ view Sighting(bearing: Bearing, number: Int) {
 }
 
 // A dotted line from where she thought she was to where she really was.
-view Tie(guess: Guess) {
-  (thought, truth) = (pixel(guess.place()), pixel(guess.truth))
+view ScoredMarkTie(scored: ScoredMark) {
+  (thought, truth) = (pixel(scored.mark.place()), pixel(scored.truth))
 
   <g class="tie">
     <polyline points={polyline([thought, truth])}/>
@@ -70,10 +76,10 @@ view Tie(guess: Guess) {
   </g>
 }
 
-view Miss(guess: Guess) {
-  <Pin class="miss" spot={pixel(guess.place())}>
+view ScoredMarkCross(scored: ScoredMark) {
+  <Pin class="scored-mark" spot={pixel(scored.mark.place())}>
     <path d="M-5-5 5 5M5-5-5 5"/>
-    <text y="-0.8em">"{guess.error().to_fixed(0)} m off"</text>
+    <text y="-0.8em">"{scored.error().to_fixed(0)} m off"</text>
   </Pin>
 }
 

@@ -23,13 +23,13 @@ test "the whole figure of a mark at the road's west end, in the south or in a co
     give_up_and_look(tab, frame_rate: 1)
     if has_list { tab.click(css("summary")) }
     if meters is some(right) {
-      expect tab.texts(css(".miss"))[0].replace(" m off", "").to_float()?.is_near(right, 1.0)
+      expect tab.texts(css(".scored-mark"))[0].replace(" m off", "").to_float()?.is_near(right, 1.0)
         == true
     }
 
     for (width, height) in [(320, 480), (844, 390), (768, 1024), (1280, 800), (390, 844)] {
       room = above_summary(tab, resize(tab, width, height, settle: 1s))
-      is_whole = are_inside([tab.bounding_box(css(".miss text"))], room)
+      is_whole = are_inside([tab.bounding_box(css(".scored-mark text"))], room)
       expect (across, down, width, is_whole) == (across, down, width, true)
     }
 
@@ -44,7 +44,7 @@ type Tenths = Int where 0 <= it <= 10
 // Whether each figure is in view, and just over its own cross, which is in view too.
 fn shows_every_score(tab: BrowserTab, window: BoundingBox) -> Bool {
   (figures, crosses) =
-    (tab.bounding_boxes(css(".miss text")), tab.bounding_boxes(css(".miss path")))
+    (tab.bounding_boxes(css(".scored-mark text")), tab.bounding_boxes(css(".scored-mark path")))
   expect figures.size == crosses.size
   for i, figure in figures {
     cross = crosses[i]
@@ -71,7 +71,7 @@ fn mark_and_give_up(marks: [(Tenths, Tenths)], has_list: Bool) -> BrowserTab {
 
   give_up_and_look(tab, frame_rate: 1)
   if has_list { tab.click(css("summary")) }
-  expect tab.count(css(".miss")) == marks.size
+  expect tab.count(css(".scored-mark")) == marks.size
   tab
 }
 
@@ -116,7 +116,7 @@ test "in any window, marks at the floor's four ends show above the summary" {
 
   give_up_and_look(tab, frame_rate: 1)
   spoiled_in = windows_that_fail(tab, settle: 1s, window => {
-    crosses = tab.bounding_boxes(css(".miss path"))
+    crosses = tab.bounding_boxes(css(".scored-mark path"))
     expect crosses.size == 4
     are_inside(crosses, above_summary(tab, window))
   })

@@ -46,8 +46,8 @@ figcaption {
 .wind { stroke: #4a6fa5 }
 .bearing { stroke: #55627d; stroke-width: 2.2; transition: opacity 0.6s }
 .stale { opacity: 0.3; stroke-dasharray: 8 6 }
-.pencil { stroke: #8b96ab; stroke-width: 2 }
-.pencil:last-of-type { stroke: var(--ink); stroke-width: 3.2 }
+.mark { stroke: #8b96ab; stroke-width: 2 }
+.mark:last-of-type { stroke: var(--ink); stroke-width: 3.2 }
 
 text {
   fill: currentColor;
@@ -70,7 +70,7 @@ tspan { font-size: 18px; font-style: italic; font-weight: 400 }
   .road { stroke: var(--paper) }
   .place-inn { color: inherit }
   .place :global(.emblem) { fill: var(--paper); stroke: currentColor }
-  .bearing, .pencil, .pencil:last-of-type { stroke: LinkText }
+  .bearing, .mark, .mark:last-of-type { stroke: LinkText }
   .stale { opacity: 1 }
 }
 

@@ -2,8 +2,8 @@
 import math { tau }
 import widgets/shortcuts { Command }
 import ../game
-import ../world/chart { Line }
 import ../world/fingers { Fingers }
+import ../world/map/chart { Bearing }
 import ../world/sketch { compass_name, to_map }
 import ../world/vector { Vector, at, toward }
 import ../world/village { Place, Village, half_height, half_width }
@@ -25,14 +25,15 @@ var listener = shortcuts.Listener()
 
 pub fn press_key(event: KeyEvent) {
   nudge = @listener.press(event, nudges) else return
-  mark = (game.pencil_marks.last()?.mark else Vector {}) + nudge
-  game.guess(at(mark.x.clamp(-width / 2.0, width / 2.0), mark.y.clamp(-height / 2.0, height / 2.0)))
+  spot = (game.marks.last()?.spot else Vector {}) + nudge
+  corner = at(width, height) / 2.0
+  game.mark_map(at(spot.x.clamp(-corner.x, corner.x), spot.y.clamp(-corner.y, corner.y)))
 }
 
-// The spot is in pixels from the corner of the paper, which has the sheet and then its caption.
-fn pencil_in(spot: Vector, paper_width: F64) {
-  mark = spot * (width / paper_width) - at(width, height) / 2.0
-  if mark.y <= height / 2.0 { game.guess(mark) }
+// The pixels count from the corner of the paper, which has the sheet and then its caption.
+fn mark_at(pixel: Vector, paper_width: F64) {
+  spot = pixel * (width / paper_width) - at(width, height) / 2.0
+  if spot.y <= height / 2.0 { game.mark_map(spot) }
 }
 
 // A finger may be starting a pinch, so it marks only as it lifts. The empty handler makes the paper
@@ -44,12 +45,12 @@ pub view VillageMap() {
     if event.touch {
       @fingers.land(event.id, at(event.x, event.y))
     } else if event.button == 0 {
-      pencil_in(at(event.x, event.y), event.width)
+      mark_at(at(event.x, event.y), event.width)
     }
   }
 
   fn lift(event: PointerEvent) {
-    if @fingers.lift(event.id, at(event.x, event.y)) is some(spot) { pencil_in(spot, event.width) }
+    if @fingers.lift(event.id, at(event.x, event.y)) is some(pixel) { mark_at(pixel, event.width) }
   }
 
   <figure
@@ -67,11 +68,11 @@ pub view VillageMap() {
       <Mountains/>
       <Plan village={game.valley.village}/>
       <Compass wind={game.valley.wind}/>
-      for line in game.chart.lines key line.landmark { <PencilLine line={line}/> }
-      for i, guess in game.pencil_marks key i {
+      for bearing in game.chart.bearings key bearing.landmark { <BearingLine bearing={bearing}/> }
+      for i, mark in game.marks key i {
         <path
-          class="pencil"
-          transform="translate({guess.mark.x} {guess.mark.y})"
+          class="mark"
+          transform="translate({mark.spot.x} {mark.spot.y})"
           d="M-8-9Q1-1 9 8M8-9Q-1 1-9 9"
         />
       }
@@ -86,12 +87,12 @@ pub view VillageMap() {
   </figure>
 }
 
-view PencilLine(line: Line) {
-  live points = polyline(line.drawn(game.valley.village))
+view BearingLine(bearing: Bearing) {
+  live points = polyline(bearing.line(game.valley.village))
 
   <polyline
-    class="bearing bearing-{line.landmark.name}"
-    class.stale={line.is_stale(game.journey.meters)}
+    class="bearing bearing-{bearing.landmark.name}"
+    class.stale={bearing.is_stale(game.journey.meters)}
     points={@points}
   />
 }

@@ -38,24 +38,24 @@ test "a pencil mark can be moved until she walks on, and is judged at the end" {
   tab = set_out(frame_rate: 2)
   for mark in [at(-200.0, 100.0), position_of(tab, ".place-church")] {
     click_map(tab, mark)
-    expect position_of(tab, ".pencil").distance_to(mark) < 1.0
+    expect position_of(tab, ".mark").distance_to(mark) < 1.0
   }
 
   tab.key_down("up")
   wait(5s)
   tab.click(css(".sheet"))
-  expect tab.count(css(".pencil")) == 2
+  expect tab.count(css(".mark")) == 2
   give_up(tab)
   wait(7s)
 
   // She was at (160.9, 87.3), and the church is at (15.8, 24.9).
-  expect tab.texts(css(".miss"))[0] == "158 m off"
+  expect tab.texts(css(".scored-mark"))[0] == "158 m off"
   tie = points_of(tab, ".line + .tie polyline")
   expect tie[0].distance_to(position_of(tab, ".name-church")) < 2.0
   expect tie[1] == position_of(tab, ".start")
 
   tab.click("Try again")
-  expect tab.count(css(".pencil")) == 0
+  expect tab.count(css(".mark")) == 0
 }
 
 type Marking = tap | key | fix
@@ -80,15 +80,15 @@ test "a tap, a key or a fix replaces the last mark by how far she has walked, no
   (east, back, marks) = each((20.0, 20.0, 2), (40.0, 0.0, 2), (4.0, 0.0, 1))
   tab = set_out(frame_rate: 4, sees_sounds: true)
   mark_by(tab, marking, true)
-  first = position_of(tab, ".pencil")
+  first = position_of(tab, ".mark")
   for (degrees, meters) in [(90.0, east), (270.0, back)] {
     turn_to(tab, degrees)
     walk(tab, meters)
   }
 
   mark_by(tab, marking, false)
-  expect tab.count(css(".pencil")) == marks
-  expect position_of(tab, ".pencil:last-of-type").distance_to(first) > 9.0
+  expect tab.count(css(".mark")) == marks
+  expect position_of(tab, ".mark:last-of-type").distance_to(first) > 9.0
 }
 
 test "in half of a laptop's screen, the map is large enough to read" {
@@ -112,5 +112,5 @@ test "in any window, the map is a fair size, all in view, and clear of the butto
 test "the map can be marked with the keyboard" {
   tab = set_out()
   tab.press("l")
-  expect tab.count(css(".pencil")) == 1
+  expect tab.count(css(".mark")) == 1
 }

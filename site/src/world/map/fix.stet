@@ -1,10 +1,9 @@
-// Where two of her lines cross, and the words for it. Like the chart, this is never told where she
-// is.
+// Where the lines of two of her bearings cross, and the words for it.
 import math { pi }
-import ./chart { Chart, Line }
-import ./sketch { compass_name }
-import ./vector { Vector, turn_between }
-import ./village { Village, outwardness }
+import ../sketch { compass_name }
+import ../vector { Vector, turn_between }
+import ../village { Village, outwardness }
+import ./chart { Bearing, Chart }
 
 // Angles are whole millionths of a degree, so that rounding can't break a tie or miss the limit.
 const degree = 1_000_000
@@ -17,7 +16,7 @@ const edge_of_floor = 1.0 + 1e-9
 pub type Outcome = fix(Vector) | no_other_line | too_nearly_in_line | no_crossing
 
 // From 0 to 90 degrees, since lines that run opposite ways are in line too.
-fn angle_between(one: Line, other: Line) -> Int {
+fn angle_between(one: Bearing, other: Bearing) -> Int {
   turn = turn_between(one.facing, other.facing).abs()
   (min(turn, pi - turn).to_degrees() * F64(degree)).round().to_int() else panic("it isn't an angle")
 }
@@ -47,35 +46,35 @@ pub proof fn exact_rays_meet_at_her(one: Ray, other: Ray, meters: F64, other_met
 }
 
 // Where two lines cross on the floor. Neither runs back behind its landmark.
-fn crossing(village: Village, line: Line, other_line: Line) -> Vector? {
-  one = Ray { from: village.site(line.landmark), way: line.way() }
-  other = Ray { from: village.site(other_line.landmark), way: other_line.way() }
+fn crossing(village: Village, bearing: Bearing, other_bearing: Bearing) -> Vector? {
+  one = Ray { from: village.site(bearing.landmark), way: bearing.way() }
+  other = Ray { from: village.site(other_bearing.landmark), way: other_bearing.way() }
   point = one.point(one.meters_to(other))
   is_on_both = one.meters_to(other) >= 0.0 and other.meters_to(one) >= 0.0
   if is_on_both and outwardness(point) <= edge_of_floor { point } else { none }
 }
 
-spec fn is_fresh_other(line: Line, other: Line) -> Bool {
-  other.landmark != line.landmark and not (line.walked - other.walked > 30.0)
+spec fn is_fresh_other(bearing: Bearing, other: Bearing) -> Bool {
+  other.landmark != bearing.landmark and not (bearing.walked - other.walked > 30.0)
 }
 
-spec fn is_partner(village: Village, line: Line, other: Line) -> Bool {
-  is_fresh_other(line, other)
-    and angle_between(line, other) >= 20_000_000
-    and crossing(village, line, other) is not none
+spec fn is_partner(village: Village, bearing: Bearing, other: Bearing) -> Bool {
+  is_fresh_other(bearing, other)
+    and angle_between(bearing, other) >= 20_000_000
+    and crossing(village, bearing, other) is not none
 }
 
-// Tries a new line against the other landmarks' fresh ones.
-pub fn try_for_fix(village: Village, chart: Chart, line: Line) -> Outcome {
+// Tries a new bearing against the other landmarks' fresh ones.
+pub fn try_for_fix(village: Village, chart: Chart, bearing: Bearing) -> Outcome {
   // There's a fix whenever there's a partner. It's with the nearest to a right angle, or the newer.
-  claim (result is :fix(_)) == chart.lines.any(other => is_partner(village, line, other))
+  claim (result is :fix(_)) == chart.bearings.any(other => is_partner(village, bearing, other))
   claim if result is :fix(point) {
-    any i, best in chart.lines {
-      is_partner(village, line, best)
-        and identical(crossing(village, line, best), some(point))
-        and every j, other in chart.lines {
-          if is_partner(village, line, other) {
-            (angle_between(line, other), j) <= (angle_between(line, best), i)
+    any i, best in chart.bearings {
+      is_partner(village, bearing, best)
+        and identical(crossing(village, bearing, best), some(point))
+        and every j, other in chart.bearings {
+          if is_partner(village, bearing, other) {
+            (angle_between(bearing, other), j) <= (angle_between(bearing, best), i)
           }
         }
     }
@@ -83,36 +82,38 @@ pub fn try_for_fix(village: Village, chart: Chart, line: Line) -> Outcome {
 
   // She's never sent into the mountains, or given a false reason.
   claim if result is :fix(point) { outwardness(point) <= 1.000001 }
-  claim (result is :no_other_line) == not chart.lines.any(other => is_fresh_other(line, other))
+  claim (result is :no_other_line)
+    == not chart.bearings.any(other => is_fresh_other(bearing, other))
   claim if result is not :fix(_) {
-    (result is :too_nearly_in_line) == chart.lines.any(other => {
-      is_fresh_other(line, other) and angle_between(line, other) < 20_000_000
+    (result is :too_nearly_in_line) == chart.bearings.any(other => {
+      is_fresh_other(bearing, other) and angle_between(bearing, other) < 20_000_000
     })
   }
 
   var outcome = Outcome.no_other_line, best_angle = least_angle
   spec var chosen = 0
-  for at, other in chart.lines {
+  for at, other in chart.bearings {
     invariant every j in 0..at {
-      if is_partner(village, line, chart.lines[j]) {
-        outcome is :fix(_) and (angle_between(line, chart.lines[j]), j) <= (best_angle, chosen)
+      if is_partner(village, bearing, chart.bearings[j]) {
+        outcome is :fix(_)
+          and (angle_between(bearing, chart.bearings[j]), j) <= (best_angle, chosen)
       }
     }
 
     invariant if outcome is :fix(point) {
       0 <= chosen < at
-        and is_partner(village, line, chart.lines[chosen])
-        and best_angle == angle_between(line, chart.lines[chosen])
-        and identical(crossing(village, line, chart.lines[chosen]), some(point))
+        and is_partner(village, bearing, chart.bearings[chosen])
+        and best_angle == angle_between(bearing, chart.bearings[chosen])
+        and identical(crossing(village, bearing, chart.bearings[chosen]), some(point))
     } else {
       best_angle == least_angle
     }
 
-    if other.landmark == line.landmark or other.is_stale(line.walked) { continue }
-    angle = angle_between(line, other)
+    if other.landmark == bearing.landmark or other.is_stale(bearing.walked) { continue }
+    angle = angle_between(bearing, other)
 
-    // The newer lines come later, so they win a tie.
-    if angle >= best_angle and crossing(village, line, other) is some(point) {
+    // The newer bearings come later, so they win a tie.
+    if angle >= best_angle and crossing(village, bearing, other) is some(point) {
       outcome = :fix(point)
       best_angle = angle
       spec chosen = at
@@ -126,7 +127,7 @@ pub fn try_for_fix(village: Village, chart: Chart, line: Line) -> Outcome {
   outcome
 }
 
-pub fn describe(village: Village, line: Line, outcome: Outcome) -> Text {
+pub fn describe(village: Village, bearing: Bearing, outcome: Outcome) -> Text {
   finding = match outcome {
     :fix(point) => {
       meters = 10.0 * (point.distance_to(village.inn) / 10.0).round()
@@ -138,5 +139,5 @@ pub fn describe(village: Village, line: Line, outcome: Outcome) -> Text {
     :no_crossing => "No fix: there's no crossing in the valley."
   }
 
-  "{line.landmark.voice.title}, facing {compass_name(line.facing)}. {finding}"
+  "{bearing.landmark.voice.title}, facing {compass_name(bearing.facing)}. {finding}"
 }

@@ -1,8 +1,8 @@
-import ./obstacles { nearest_footing }
-import ./sketch { from_map }
-import ./valley { Number, Valley, last_number }
-import ./vector { at, turn_between }
-import ./village { landmarks, outwardness }
+import ../obstacles { nearest_footing }
+import ../sketch { from_map }
+import ../valley { Number, Valley, last_number }
+import ../vector { at, turn_between }
+import ../village { landmarks, outwardness }
 
 pub type Landmark = Place where it != :inn
 
@@ -11,8 +11,8 @@ pub fn spot_in(village: Village, east: u16, north: u16) -> Vector {
   nearest_footing(village, at(F64(east % 601) - 300.0, F64(north % 401) - 200.0))
 }
 
-pub fn exact(village: Village, landmark: Place, spot: Vector) -> Line {
-  Line { landmark, facing: spot.bearing_to(village.site(landmark)), walked: 0.0 }
+pub fn exact(village: Village, landmark: Place, spot: Vector) -> Bearing {
+  Bearing { landmark, facing: spot.bearing_to(village.site(landmark)), walked: 0.0 }
 }
 
 fn distance_to_piece(point: Vector, from: Vector, to: Vector) -> F64 {
@@ -27,7 +27,7 @@ test "a line runs from its landmark, opposite to her facing, as far as the mount
 ) {
   village = Valley(number).village
   (site, facing) = (village.site(landmark), F64(degrees).to_radians())
-  ground = Line { landmark, facing, walked: 0.0 }.drawn(village).map(from_map)
+  ground = Bearing { landmark, facing, walked: 0.0 }.line(village).map(from_map)
   expect ground[0].distance_to(site) < 0.01
   expect outwardness(ground[ground.size - 1]).is_near(1.0, 1e-4)
   expect ground[1..].all(point => turn_between(facing, point.bearing_to(site)).abs() < 0.01)
@@ -41,7 +41,7 @@ test "an exact bearing passes through the spot on the map that stands for her" (
 ) {
   village = Valley(number).village
   spot = spot_in(village, east, north)
-  points = exact(village, landmark, spot).drawn(village)
+  points = exact(village, landmark, spot).line(village)
   misses = List.filled_by(points.size - 1, i => {
     distance_to_piece(to_map(spot), points[i], points[i + 1])
   })
@@ -59,6 +59,6 @@ test "every landmark stands on its valley's floor, so a line always has some way
 }
 
 test "a line is stale only once she has walked over 30 meters since" {
-  line = Line { landmark: :mill, facing: 0.0, walked: 100.0 }
-  expect not line.is_stale(130.0) and line.is_stale(130.01)
+  bearing = Bearing { landmark: :mill, facing: 0.0, walked: 100.0 }
+  expect not bearing.is_stale(130.0) and bearing.is_stale(130.01)
 }

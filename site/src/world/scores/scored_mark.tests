@@ -1,15 +1,15 @@
-import ./vector { at }
+import ../vector { at }
 
 // She makes a mark after each of these meters, and these are the ones that stay. She gets as far
 // from the start as she has walked, or else she's back there each time.
 fn kept(meters: [F64], goes_straight: Bool) -> List<F64> {
-  var guesses = List<Guess>()
+  var marks = List<ScoredMark>()
   for walked in meters {
     truth = at(if goes_straight { walked } else { 0.0 }, 0.0)
-    add_guess(edit guesses, Guess { mark: Vector {}, walked, truth })
+    add_mark(edit marks, ScoredMark { mark: Mark { spot: Vector {}, walked }, truth })
   }
 
-  guesses.map(guess => guess.walked)
+  marks.map(scored => scored.mark.walked)
 }
 
 test "a mark replaces the last under 5 meters on, whether she goes straight or in circles" {

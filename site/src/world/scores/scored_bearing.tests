@@ -1,9 +1,9 @@
-import ./chart { Landmark, spot_in }
-import ./valley { Number }
-import ./vector { toward }
+import ../map/chart { Landmark, spot_in }
+import ../valley { Number }
+import ../vector { toward }
 
-fn taken_at(truth: Vector, landmark: Place, degrees: F64, walked: F64 = 0.0) -> Bearing {
-  Bearing { line: Line { landmark, facing: degrees.to_radians(), walked }, truth }
+fn taken_at(truth: Vector, landmark: Place, degrees: F64, walked: F64 = 0.0) -> ScoredBearing {
+  ScoredBearing { bearing: Bearing { landmark, facing: degrees.to_radians(), walked }, truth }
 }
 
 // From the first valley's start, the church lies at 246.7 degrees, the chapel at 303.3, the school
@@ -32,8 +32,8 @@ test verdict_at_start {
 test "facing another landmark explains more than its being behind her" {
   valley = Valley(1)
   (church, chapel) = (valley.village.church, valley.village.chapel)
-  bearing = taken_at(church.part_way(chapel, 0.5), :church, church.bearing_to(chapel).to_degrees())
-  expect bearing.verdict(valley) == "Church, 180° off. You were facing the chapel."
+  scored = taken_at(church.part_way(chapel, 0.5), :church, church.bearing_to(chapel).to_degrees())
+  expect scored.verdict(valley) == "Church, 180° off. You were facing the chapel."
 }
 
 test "of two landmarks ahead, the one that's nearer in angle is named" {
@@ -54,25 +54,25 @@ test "an exact bearing is never faulted" (
 ) {
   valley = Valley(number)
   truth = spot_in(valley.village, east, north)
-  bearing = taken_at(truth, landmark, truth.bearing_to(valley.village.site(landmark)).to_degrees())
-  expect bearing.verdict(valley) == "{landmark.voice.title}, 0° off."
+  scored = taken_at(truth, landmark, truth.bearing_to(valley.village.site(landmark)).to_degrees())
+  expect scored.verdict(valley) == "{landmark.voice.title}, 0° off."
 }
 
 test "a bearing is left out just when that landmark's next came before she had walked 5 meters" (
   steps: List<(Landmark, u8)>,
 ) {
-  var kept = List<Bearing>(), all = List<Bearing>(), walked = 0.0
+  var kept = List<ScoredBearing>(), all = List<ScoredBearing>(), walked = 0.0
   for i, (landmark, meters) in steps {
     walked += F64(meters % 7)
     all.push(taken_at(Vector {}, landmark, F64(i), walked: walked))
     add_bearing(edit kept, all[i])
   }
 
-  var expected = List<Bearing>()
-  for i, bearing in all {
-    next = all[i + 1..].first_where(it => it.line.landmark == bearing.line.landmark)
-    if next is some(again) and again.line.walked < bearing.line.walked + 5.0 { continue }
-    expected.push(bearing)
+  var expected = List<ScoredBearing>()
+  for i, scored in all {
+    next = all[i + 1..].first_where(it => it.bearing.landmark == scored.bearing.landmark)
+    if next is some(again) and again.bearing.walked < scored.bearing.walked + 5.0 { continue }
+    expected.push(scored)
   }
 
   expect kept == expected

@@ -1,17 +1,17 @@
+import ../valley { Number, Valley }
+import ../vector { at, toward }
+import ../village { Place, landmarks }
 import ./chart { Landmark, exact, spot_in }
-import ./valley { Number, Valley }
-import ./vector { at, toward }
-import ./village { Place, landmarks }
 
-fn taken(landmark: Place, degrees: F64, walked: F64 = 0.0) -> Line {
-  Line { landmark, facing: degrees.to_radians(), walked }
+fn taken(landmark: Place, degrees: F64, walked: F64 = 0.0) -> Bearing {
+  Bearing { landmark, facing: degrees.to_radians(), walked }
 }
 
 // What the last of these lines gives.
-fn outcome_of(village: Village, lines: [Line]) -> Outcome {
+fn outcome_of(village: Village, bearings: [Bearing]) -> Outcome {
   var chart = Chart()
-  for line in lines { chart.draw(line) }
-  try_for_fix(village, chart, lines[lines.size - 1])
+  for bearing in bearings { chart.draw(bearing) }
+  try_for_fix(village, chart, bearings[bearings.size - 1])
 }
 
 // With the church at (0, 100), a church that's due north puts her somewhere on x = 0.
@@ -81,12 +81,12 @@ test "exact bearings from one spot put any fix within a meter of her, and give o
 
   // Each landmark comes round twice, so that it's tried against all of the others.
   for landmark in landmarks + landmarks {
-    line = exact(village, landmark, spot)
-    outcome = try_for_fix(village, chart, line)
+    bearing = exact(village, landmark, spot)
+    outcome = try_for_fix(village, chart, bearing)
     if outcome is :fix(point) { expect point.distance_to(spot) < 1e-6 }
-    is_wide = chart.lines.any(other => (other.facing - line.facing).sin().abs() > 0.3421)
+    is_wide = chart.bearings.any(other => (other.facing - bearing.facing).sin().abs() > 0.3421)
     if is_wide { expect outcome is :fix(_) }
-    chart.draw(line)
+    chart.draw(bearing)
   }
 }
 
@@ -97,7 +97,7 @@ fn is_on_floor(point: Vector) -> Bool { (point.x / 300.0).hypot(point.y / 200.0)
 
 // The model creeps along one line, a tenth of a meter at a time, until it has passed over the
 // other.
-fn crept_to(village: Village, one: Line, other: Line) -> Vector? {
+fn crept_to(village: Village, one: Bearing, other: Bearing) -> Vector? {
   (from, site) = (village.site(one.landmark), village.site(other.landmark))
   (step, back) = (toward(one.facing + pi) * 0.1, toward(other.facing + pi))
   var here = from
@@ -124,7 +124,7 @@ test "each outcome agrees with a slow model" (number: Number, steps: List<Step>)
     walked += step.meters % 3 * 10
     toward_it = Vector {}.bearing_to(village.site(step.landmark)).to_degrees() / 10.0
     degrees = 10 * (toward_it.to_int_clamped(-18, 18) + (Int(step.tens_of_degrees) + 18) % 36 - 18)
-    line = taken(step.landmark, F64(degrees), walked: F64(walked))
+    bearing = taken(step.landmark, F64(degrees), walked: F64(walked))
 
     var seen = Set.of([step.landmark]), angles = List<Int>(), partners = List<(Int, Vector)>()
     for (landmark, facing, since) in reverse history {
@@ -133,12 +133,12 @@ test "each outcome agrees with a slow model" (number: Number, steps: List<Step>)
       if walked - since > 30 { continue }
       angle = 90 - ((degrees - facing).floor_mod(180) - 90).abs()
       angles.push(angle)
-      if angle >= 20 and crept_to(village, line, taken(landmark, F64(facing))) is some(point) {
+      if angle >= 20 and crept_to(village, bearing, taken(landmark, F64(facing))) is some(point) {
         partners.push((angle, point))
       }
     }
 
-    outcome = try_for_fix(village, chart, line)
+    outcome = try_for_fix(village, chart, bearing)
     if partners.sorted_by(partner => -partner.0).first() is some((_, point)) {
       expect outcome is :fix(found) and found.distance_to(point) < 0.001
     } else if angles.is_empty() {
@@ -147,7 +147,7 @@ test "each outcome agrees with a slow model" (number: Number, steps: List<Step>)
       expect outcome == if angles.any(it => it < 20) { :too_nearly_in_line } else { :no_crossing }
     }
 
-    chart.draw(line)
+    chart.draw(bearing)
     history.push((step.landmark, degrees, walked))
   }
 }
