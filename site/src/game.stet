@@ -2,17 +2,11 @@
 import router
 import ./controls
 import ./world/hearing { Listener }
-import ./world/journey { Journey }
-import ./world/map/chart { Bearing, Chart }
-import ./world/map/fix { describe, try_for_fix }
-import ./world/map/mark { Mark }
 import ./world/outset { next_start, setback_of }
-import ./world/scores/scored_bearing { ScoredBearing, add_bearing }
-import ./world/scores/scored_mark { ScoredMark, add_mark }
-import ./world/sketch { to_map }
 import ./world/valley { Number, Valley, last_number }
 import ./world/vector { Vector }
 import ./world/village { Place }
+import ./world/walk { Walk }
 
 // A longer gap between frames means that the device was asleep.
 const longest_frame = 2.0
@@ -25,17 +19,19 @@ pub var phase = Phase.title
 pub var number: Number = number_in_address() else 1
 pub live next_number: Number = @number % last_number + 1
 pub live valley = Valley(@number)
-pub var journey = Journey(@valley.start)
-pub live marks = @scored_marks.map(scored => scored.mark)
-pub var chart = Chart()
 pub var walks_begun = 0
+var walk = Walk(@valley.start)
 
-// What the page has said of each bearing in this walk.
-pub var reports: List<Text> = []
+// What she knows of her walk, which is all that the map and its words may show.
+pub live chart = @walk.chart
+pub live marks = @scored_marks.map(scored => scored.mark)
+pub live report = @walk.report
+pub live walked = @walk.journey.meters
 
-// These know where she really stood, so they're only for the ending.
-pub var scored_marks: List<ScoredMark> = []
-pub var scored_bearings: List<ScoredBearing> = []
+// The truth. What she hears, sees and feels comes from her journey, and the rest is for the ending.
+pub live journey = @walk.journey
+pub live scored_marks = @walk.scored_marks
+pub live scored_bearings = @walk.scored_bearings
 pub live setback = if @phase == :ended { setback_of(@valley, @journey) } else { none }
 
 // The seconds spent on the title, or since the walk ended.
@@ -64,13 +60,8 @@ pub fn try_again() { begin_at(@journey.start) }
 pub fn set_out_from_here() { begin_at(next_start(@valley, @journey)) }
 
 fn begin_at(start: Listener) {
-  @journey = Journey(start)
-  @scored_marks = []
-  @chart = Chart()
-  @reports = []
-  @scored_bearings = []
+  @walk = Walk(start)
   @walks_begun += 1
-  @lingered = 0.0
   enter(:walking)
 }
 
@@ -87,27 +78,20 @@ pub fn give_up() {
 }
 
 pub fn turn(angle: F64) {
-  if @phase == :walking { @journey.turn(angle) }
+  if @phase == :walking { @walk.journey.turn(angle) }
 }
 
 pub fn mark_map(spot: Vector) {
-  if @phase != :walking { return }
-  mark = Mark { spot, walked: @journey.meters }
-  add_mark(edit @scored_marks, ScoredMark { mark, truth: @journey.traveler.position })
+  if @phase == :walking { @walk.mark_map(spot) }
 }
 
 pub fn take_bearing(landmark: Place) {
-  if @phase != :walking { return }
-  bearing = Bearing { landmark, facing: @journey.traveler.heading, walked: @journey.meters }
-  outcome = try_for_fix(@valley.village, @chart, bearing)
-  @chart.draw(bearing)
-  @reports.push(describe(@valley.village, bearing, outcome))
-  if outcome is :fix(point) { mark_map(to_map(point)) }
-  add_bearing(edit @scored_bearings, ScoredBearing { bearing, truth: @journey.traveler.position })
+  if @phase == :walking { @walk.take_bearing(@valley.village, landmark) }
 }
 
 fn enter(next: Phase) {
   @phase = next
+  @lingered = 0.0
   controls.release_all()
 }
 
@@ -115,7 +99,7 @@ fn pass(seconds: F64) {
   match @phase {
     :walking if seconds > longest_frame => pause()
     :walking => {
-      @journey.advance(@valley, controls.intent, seconds)
+      @walk.journey.advance(@valley, controls.intent, seconds)
       if @journey.has_arrived { enter(:ended) }
     }
     :title | :ended => @lingered += seconds

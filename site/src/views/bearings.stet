@@ -63,6 +63,6 @@ view Button(command: Command<Place>) {
 // Each report is a new element, so that a screen reader says it even if it's the same as the last.
 pub view Report() {
   <p class="report" role="status">
-    if game.reports.last() is some(words) { <span key={game.reports.size}>{words}</span> }
+    if game.report is some(report) { <span key={report.number}>{report.words}</span> }
   </p>
 }

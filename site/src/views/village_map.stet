@@ -92,7 +92,7 @@ view BearingLine(bearing: Bearing) {
 
   <polyline
     class="bearing bearing-{bearing.landmark.name}"
-    class.stale={bearing.is_stale(game.journey.meters)}
+    class.stale={bearing.is_stale(game.walked)}
     points={@points}
   />
 }

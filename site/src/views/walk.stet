@@ -26,7 +26,7 @@ pub view Walk() {
       <div class="words">
         <bearings.Report/>
         <p class="feeling" role="status">
-          if game.journey.meters == 0.0 and game.reports.is_empty() {
+          if game.walked == 0.0 and game.report is none {
             "Stand and listen. Face a sound, and press its name"
             <span class="by-keys">", or 1 to 4,"</span>
             " to take a bearing."

@@ -1,4 +1,4 @@
-// One walk across a valley: where the traveler is, and where she has been.
+// How the traveler moves during a walk: where she really is, and where she has been.
 import ./hearing { Listener }
 import ./obstacles
 import ./valley { Valley }
