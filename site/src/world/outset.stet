@@ -2,7 +2,7 @@
 import ./hearing { Listener, is_audible }
 import ./journey { Journey }
 import ./obstacles { is_in_the_way }
-import ./valley { Valley }
+import ./valley { Valley, landmarks_heard }
 import ./vector { Vector }
 import ./village { landmarks }
 
@@ -31,8 +31,7 @@ fn hindrance_at(valley: Valley, point: Vector) -> Hindrance? {
   village = valley.village
   is_far_enough = point.distance_to(village.inn) > too_near
   if not is_far_enough { return :near_inn }
-  heard = landmarks.count(place => is_audible(place.voice, village.site(place), point, valley.wind))
-  if heard < 2 { return :too_quiet }
+  if landmarks_heard(village, valley.wind, point).size < 2 { return :too_quiet }
   if valley.sleighs.any(sleigh => is_in_the_way(sleigh, point, 0.0)) { :sleigh } else { none }
 }
 

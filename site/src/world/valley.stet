@@ -38,8 +38,7 @@ pub fn Valley.new(number: Number) -> Valley {
   wind = Wind { bearing: tau * F64(rng.below(8)) / 8.0, strength: 0.25 + 0.15 * rng.float() }
   loop {
     position = at(half_width * (2.0 * rng.float() - 1.0), half_height * (2.0 * rng.float() - 1.0))
-    heard = landmarks.count(place => is_audible(place.voice, village.site(place), position, wind))
-    if heard >= 2 and is_lost(village, position) {
+    if landmarks_heard(village, wind, position).size >= 2 and is_lost(village, position) {
       return Valley {
         village,
         wind,
@@ -48,6 +47,10 @@ pub fn Valley.new(number: Number) -> Valley {
       }
     }
   }
+}
+
+pub fn landmarks_heard(village: Village, wind: Wind, point: Vector) -> List<Place> {
+  landmarks.filter(place => is_audible(place.voice, village.site(place), point, wind))
 }
 
 // A start is in open snow, and a good walk from the inn.

@@ -1,9 +1,9 @@
 // What the ending tells her of her bearings. Unlike the map, this knows where she really stood.
 import ../hearing { is_audible }
 import ../map/chart { Bearing }
-import ../valley { Valley }
+import ../valley { Valley, landmarks_heard }
 import ../vector { Vector, turn_between }
-import ../village { Place, Village, landmarks }
+import ../village { Place, Village }
 
 // If she takes the same landmark again before walking this many meters, she has changed her mind.
 const second_thoughts = 5.0
@@ -61,11 +61,8 @@ fn ScoredBearing.mistake(self, valley: Valley) -> Mistake? {
 
   village = valley.village
   error = @error(village).abs()
-  faced = landmarks.filter(place => {
-    @degrees_from(village, place).abs() <= facing_within
-      and is_audible(place.voice, village.site(place), @truth, valley.wind)
-  })
-
+  faced = landmarks_heard(village, valley.wind, @truth)
+    .filter(place => @degrees_from(village, place).abs() <= facing_within)
   if error > wrong_by and faced.min_by(it => @degrees_from(village, it).abs()) is some(place) {
     return :faced(place)
   }
