@@ -2,7 +2,7 @@
 import router
 import ./controls
 import ./world/hearing { Listener }
-import ./world/outset { next_start, setback_of }
+import ./world/new_start { find_new_start }
 import ./world/valley { Number, Valley, last_number }
 import ./world/vector { Vector }
 import ./world/village { Place }
@@ -32,7 +32,7 @@ pub live walked = @walk.journey.meters
 pub live journey = @walk.journey
 pub live scored_marks = @walk.scored_marks
 pub live scored_bearings = @walk.scored_bearings
-pub live setback = if @phase == :ended { setback_of(@valley, @journey) } else { none }
+pub live new_start = if @phase == :ended { find_new_start(@valley, @journey) } else { none }
 
 // The seconds spent on the title, or since the walk ended.
 pub var lingered = 0.0
@@ -57,7 +57,10 @@ pub fn set_out(chosen: Number) {
 }
 
 pub fn try_again() { begin_at(@journey.start) }
-pub fn set_out_from_here() { begin_at(next_start(@valley, @journey)) }
+
+pub fn set_out_from_here() {
+  if @new_start is some(start) { begin_at(start.stance) }
+}
 
 fn begin_at(start: Listener) {
   @walk = Walk(start)

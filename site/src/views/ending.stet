@@ -9,6 +9,7 @@ import ./track { Track }
 pub view Ending() {
   // The buttons appear under the finger that was tapping Walk, so they wait a moment.
   live is_too_soon = game.lingered < 1.5
+  live warning = game.new_start?.warning()
   var list_toggles = 0
 
   // The summary wraps in a narrow window, so only measuring it tells how much it covers.
@@ -33,17 +34,17 @@ pub view Ending() {
           "Next valley"
         </button>
         <button disabled={@is_too_soon} on.click={game.try_again()}>"Try again"</button>
-        if not game.journey.has_arrived {
+        if game.new_start is not none {
           <button
             disabled={@is_too_soon}
-            aria-describedby={if game.setback is none { none } else { "setback" }}
+            aria-describedby={if @warning is none { none } else { "warning" }}
             on.click={game.set_out_from_here()}
           >
             "Set out from here"
           </button>
         }
       </div>
-      if game.setback is some(setback) { <p id="setback">{setback.warning()}</p> }
+      if @warning is some(warning) { <p id="warning">{warning}</p> }
       if not game.scored_bearings.is_empty() {
         <details on.toggle={@list_toggles += 1}>
           <summary>"Your bearings"</summary>

@@ -20,7 +20,7 @@ pub fn keep_above(top: F64) { @covered = @screen.y - top }
 
 fn marked_places() -> List<Vector> {
   var places = game.marks.map(mark => mark.place())
-  if game.setback is some(setback) { places.push(setback.spot) }
+  if game.new_start?.moved_to() is some(spot) { places.push(spot) }
   places
 }
 

@@ -277,8 +277,8 @@ test "where a sleigh starts, she's told that it would be in the way, before the 
   hold(tab, "up", 14s)
   give_up(tab)
   expect tab.is_disabled(button)
-  expect tab.attribute(button, "aria-describedby") == "setback"
-  expect tab.texts(css("#setback"))
+  expect tab.attribute(button, "aria-describedby") == "warning"
+  expect tab.texts(css("#warning"))
     == ["Set out from here starts 3 m away, back along your track: a sleigh would be in the way."]
 }
 

@@ -19,13 +19,11 @@ fn name_height(site: Vector, start: Vector) -> Str {
 pub view Track() {
   track = game.journey.track().map(point => pixel(point))
   line = polyline(track)
+  new_start = game.new_start?.moved_to()
 
   // A first fix or the new start is often right at the start, and has its own label above it.
-  start_label = if game.scored_bearings.is_empty() and game.setback is none {
-    "-0.8em"
-  } else {
-    "1.4em"
-  }
+  is_start_clear = game.scored_bearings.is_empty() and new_start is none
+  start_label = if is_start_clear { "-0.8em" } else { "1.4em" }
 
   <svg class="layer" role="img" aria-label="Your track across the valley">
     for i, scored in game.scored_bearings key i {
@@ -42,8 +40,8 @@ pub view Track() {
     for i, scored in game.scored_marks key i { <ScoredMarkTie scored={scored}/> }
     <Pin class="start" spot={track[0]}><circle r="5"/><text y={start_label}>"Start"</text></Pin>
     <Pin class="finish" spot={track[track.size - 1]}><circle r="5"/></Pin>
-    if game.setback is some(setback) {
-      <Pin class="new-start" spot={pixel(setback.spot)}>
+    if new_start is some(spot) {
+      <Pin class="new-start" spot={pixel(spot)}>
         <path d="M0-8 8 0 0 8-8 0Z"/>
         <text y="-13">"New start"</text>
       </Pin>

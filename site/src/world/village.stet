@@ -143,10 +143,10 @@ fn near(edit rng: Rng, flip: Vector, x: F64, y: F64, leeway: F64) -> Vector {
 }
 
 // How far a building's middle is from its road's.
-const setback = 21.0
+const roadside = 21.0
 
 fn beside(road: Road, share: F64, side: F64) -> Vector {
-  road.point_at(share) + toward(road.bearing_at(share) + side * pi / 2.0) * setback
+  road.point_at(share) + toward(road.bearing_at(share) + side * pi / 2.0) * roadside
 }
 
-fn beyond(road: Road) -> Vector { road.point_at(1.0) + toward(road.bearing_at(1.0)) * setback }
+fn beyond(road: Road) -> Vector { road.point_at(1.0) + toward(road.bearing_at(1.0)) * roadside }

@@ -12,6 +12,12 @@ fn walked(valley: Valley, from: Vector, heading: F64, seconds: F64) -> Journey {
   journey
 }
 
+fn new_start_of(valley: Valley, journey: Journey) -> NewStart {
+  find_new_start(valley, journey) else panic("she has reached the inn")
+}
+
+fn is_unhindered(valley: Valley, point: Vector) -> Bool { hindrance_at(valley, point) is none }
+
 fn heard_from(valley: Valley, point: Vector) -> Int {
   landmarks.count(place => is_within_reach(valley, place, point))
 }
@@ -21,7 +27,7 @@ test "she sets out from where she stands, between two steps, and facing as she h
   var journey = walked(valley, valley.start.position, pi, 10.0)
   journey.turn(1.0)
   expect journey.footfalls.last()?.stance.position != journey.traveler.position
-  expect next_start(valley, journey) == journey.traveler
+  expect new_start_of(valley, journey).stance == journey.traveler
 }
 
 test "too near the inn, she goes back to her last step that wasn't, and faces as she did then" {
@@ -37,7 +43,7 @@ test "too near the inn, she goes back to her last step that wasn't, and faces as
   journey.advance(valley, forward, 15.0)
   journey.turn(2.0)
 
-  start = next_start(valley, journey)
+  start = new_start_of(valley, journey).stance
   expect 100.0 < start.position.distance_to(inn) < 102.0 and start.angle_to(inn).abs() < 0.1
   expect journey.footfalls.any(step => step.stance == start and step.time > turned_at)
 }
@@ -48,7 +54,7 @@ test "if none of her steps will do, she sets out as she did before" {
   var journey = Journey(start)
   journey.turn(-pi / 2.0)
   journey.advance(valley, forward, each(0.1, 5.0))
-  expect next_start(valley, journey) == start
+  expect new_start_of(valley, journey).stance == start
 }
 
 test "where she can hear only one landmark, she goes back to where she last heard two" {
@@ -56,7 +62,7 @@ test "where she can hear only one landmark, she goes back to where she last hear
   journey = walked(valley, at(-190.0, 0.0), -pi / 2.0, 40.0)
   expect heard_from(valley, journey.traveler.position) == 1
   step = journey.footfalls.last_where(each => heard_from(valley, each.stance.position) >= 2)
-  expect next_start(valley, journey) == step?.stance
+  expect new_start_of(valley, journey).stance == step?.stance
 }
 
 test "she doesn't set out from under a horse, though its sleigh was long gone when she gave up" {
@@ -64,8 +70,8 @@ test "she doesn't set out from under a horse, though its sleigh was long gone wh
   (spot, across) = (valley.sleighs[0].position(0.0), valley.sleighs[0].heading(0.0) + pi / 2.0)
   journey = walked(valley, spot - toward(across) * 20.0, across, 6.7)
   expect journey.traveler.position.distance_to(spot) < 1.0
-  expect 2.5 <= next_start(valley, journey).position.distance_to(spot) < 4.5
-  expect setback_of(valley, journey)?.reason == :sleigh
+  expect 2.5 <= new_start_of(valley, journey).stance.position.distance_to(spot) < 4.5
+  expect new_start_of(valley, journey).reason == :sleigh
 }
 
 test "a sleigh keeps her from 2.5 meters to each side of it, from 16 ahead to 6 behind" {
@@ -77,7 +83,7 @@ test "a sleigh keeps her from 2.5 meters to each side of it, from 16 ahead to 6 
     (0.0, 2.6, true), (0.0, -2.6, true), (16.1, 0.0, true), (-6.1, 0.0, true),
   ] {
     point = sleigh.position(0.0) + ahead * along + ahead.turned_right() * across
-    expect (along, across, can_begin(valley, point)) == (along, across, may_begin)
+    expect (along, across, is_unhindered(valley, point)) == (along, across, may_begin)
   }
 }
 
@@ -99,7 +105,7 @@ test "however near to a sleigh a walk can begin, it passes a meter clear of her"
 
       // By a road's end that can be up the mountain, where she can't have stood.
       position = nearest_footing(valley.village, spot)
-      if not can_begin(valley, position) { continue }
+      if not is_unhindered(valley, position) { continue }
       var journey = Journey(Listener { position, heading: way + pi })
       expect closest_call(valley, edit journey, Intent { walk: F64(walk) }, 3.0, 0.05) > 1.0
     }
@@ -118,7 +124,9 @@ test "walk after walk, each starts on the last one's track, far from the inn and
     var journey = Journey(start)
     journey.turn(start.angle_to(valley.village.inn) + F64(degrees).to_radians())
     journey.advance(valley, forward, F64(seconds) / 2.0)
-    start = next_start(valley, journey)
+
+    // At the inn there's no new start, so she tries again.
+    start = if journey.has_arrived { journey.start } else { new_start_of(valley, journey).stance }
     expect journey.track().has(start.position)
     expect start.position.distance_to(valley.village.inn) > 100.0
     expect heard_from(valley, start.position) >= 2
@@ -127,7 +135,7 @@ test "walk after walk, each starts on the last one's track, far from the inn and
 
 test "a walk can begin at every valley's usual start, and none of those has moved" {
   valleys = List.filled_by(last_number, i => Valley(i + 1))
-  expect valleys.all(valley => can_begin(valley, valley.start.position))
+  expect valleys.all(valley => is_unhindered(valley, valley.start.position))
 
   // These sums were taken before she could set out from anywhere else.
   expect valleys.sum(valley => valley.start.position.x).is_near(-4063.470195, 1e-6)
@@ -139,16 +147,17 @@ test "the warning gives the straight way back to the nearest meter, and never 0"
   valley = Valley(1)
   inn = valley.village.inn
   var journey = walked(valley, inn + at(100.1, 0.0), -pi / 2.0, 0.1)
-  expect setback_of(valley, journey)?.warning()
+  expect new_start_of(valley, journey).warning()
     == "Set out from here starts 1 m away, back along your track: the inn is too near."
 
   // She walks 28 meters in and 28 across, which the wind bends a little.
   journey.advance(valley, forward, 9.9)
   journey.turn(pi / 2.0)
   journey.advance(valley, forward, 10.0)
-  expect setback_of(valley, journey)?.meters.is_near(40.0, 2.0) == true
+  expect new_start_of(valley, journey).meters_away.is_near(40.0, 2.0)
   for (meters, shown) in [(41.49, 41), (41.51, 42)] {
-    expect Setback { spot: inn, meters, reason: :sleigh }.warning().contains(" {shown} m away")
+    start = NewStart { stance: valley.start, reason: :sleigh, meters_away: meters }
+    expect start.warning()?.contains(" {shown} m away") == true
   }
 }
 
