@@ -39,47 +39,88 @@ pub fn whiteout(traveler: Listener, screen: Vector) -> Shot {
   Shot { camera: Camera(stance), visibility: 22.0, clearness: 0.0 }
 }
 
+// The overlook sees the whole valley from the south. It always stands this far from the middle and
+// looks down this steeply, so it gives one picture, which a framing only moves and scales.
 const overlook_distance = 900.0
+const overlook_tilt = 0.62
 
-// The pixels that a mark and the label over it need, around the mark's middle.
-const label_reach = 40.0
+// The pivot is a pixel. Everything's distance from it is in proportion to the focal length.
+data Framing { pivot: Vector, focal_length: F64 }
+
+// In focal lengths, the floor is 0.68 wide. So this many times the window's width nearly fills it.
+const most_focal_length_per_width = 1.42
+
+// Also in focal lengths: the height that the floor needs with the mountains behind it, and how far
+// the valley's middle is above the pivot. That puts the pivot about halfway down the floor.
+const picture_height = 0.47
+const middle_above_pivot = 0.02
+
+// The pivot is this share of the way down the picture.
+const pivot_down_picture = 0.7
+
+// However small the summary is, the picture takes no more than this share of the window's height.
+const most_of_wide_window = 0.85
+const most_of_tall_window = 0.64
+
+// The pixels that a labeled place needs to each side, above and below. They have to hold a mark's
+// cross and figure, and the new start's diamond and words, as views/track.stet draws them at
+// views/track.css's largest font size. The page tests of those fail if they don't.
+const label_half_width = 40.0
 const label_height = 30.0
-const mark_depth = 8.0
+const label_depth = 8.0
 
-// The whole valley from the south, above the pixels that are covered by the summary of her walk.
-// She can mark places beyond the valley's floor, so it's drawn smaller if a mark needs the room.
-pub fn overlook(screen: Vector, covered: F64, marks: [Vector]) -> Camera {
-  most_room = screen.y * (if screen.x > screen.y { 0.85 } else { 0.64 })
-  room = (screen.y - covered).clamp(0.0, most_room)
-  pivot = at(screen.x / 2.0, 0.7 * room)
-  var focal_length = min(1.42 * screen.x, room / 0.47)
-  for mark in marks {
-    way = pixel_of(from_above(Vector {}, 1.0), mark)
-    upright = if way.y < 0.0 {
-      pivot.y - label_height
-    } else {
-      screen.y - covered - mark_depth - pivot.y
-    }
+// The summary covers so many pixels at the foot of the window. A place can be beyond the floor.
+pub fn overlook(screen: Vector, covered: F64, labeled_places: [Vector]) -> Camera {
+  summary_top = screen.y - covered
+  var framing = frame_valley(screen, summary_top)
+  for place in labeled_places { framing.make_room_for(place, summary_top) }
+  framing.camera()
+}
 
-    for (reach, space) in [(way.x.abs(), pivot.x - label_reach), (way.y.abs(), upright)] {
-      if reach * focal_length > space > 0.0 { focal_length = space / reach }
-    }
+// Draws the valley as large as fits, across the window and above the summary.
+fn frame_valley(screen: Vector, summary_top: F64) -> Framing {
+  most_of_window = if screen.x > screen.y { most_of_wide_window } else { most_of_tall_window }
+  height = summary_top.clamp(0.0, screen.y * most_of_window)
+  Framing {
+    pivot: at(screen.x / 2.0, pivot_down_picture * height),
+    focal_length: min(most_focal_length_per_width * screen.x, height / picture_height),
+  }
+}
+
+// Draws the valley smaller, if this place's label would leave the window or go under the summary.
+fn Framing.make_room_for(edit self, place: Vector, summary_top: F64) {
+  offset = pixel_of(Framing { pivot: Vector {}, focal_length: 1.0 }.camera(), place)
+  @shrink_to_fit(offset.x.abs(), @pivot.x - label_half_width)
+  if offset.y < 0.0 {
+    @shrink_to_fit(-offset.y, @pivot.y - label_height)
+  } else {
+    @shrink_to_fit(offset.y, summary_top - label_depth - @pivot.y)
+  }
+}
+
+// Brings a distance from the pivot, in focal lengths, within so many pixels. With no pixels to be
+// had, no shrinking would help.
+fn Framing.shrink_to_fit(edit self, distance: F64, pixels: F64) {
+  if distance * @focal_length > pixels > 0.0 { @focal_length = pixels / distance }
+}
+
+fn Framing.camera(self) -> Camera {
+  middle = Stance {
+    ground: Vector {},
+    height: 0.0,
+    heading: 0.0,
+    tilt: overlook_tilt,
+    center: @pivot - at(0.0, middle_above_pivot * @focal_length),
+    focal_length: @focal_length,
   }
 
-  from_above(pivot, focal_length)
+  Camera(backed_off(middle, overlook_distance))
 }
 
 // Where a place on the ground is in an overlook's picture.
 pub fn pixel_of(camera: Camera, ground: Vector) -> Vector {
   spot = camera.project(above(ground, 0.0)) else panic("the whole map is in front of the camera")
   at(spot.x, spot.y)
-}
-
-// Everything's distance from the pivot, in pixels, is in proportion to the focal length.
-fn from_above(pivot: Vector, focal_length: F64) -> Camera {
-  center = pivot - at(0.0, 0.02 * focal_length)
-  middle = Stance { ground: Vector {}, height: 0.0, heading: 0.0, tilt: 0.62, center, focal_length }
-  Camera(backed_off(middle, overlook_distance))
 }
 
 // The camera rises from her eyes to the last one, which is an overlook, as the progress goes from 0

@@ -10,11 +10,12 @@ pub view Ending() {
   // The buttons appear under the finger that was tapping Walk, so they wait a moment.
   live is_too_soon = game.lingered < 1.5
   live warning = game.new_start?.warning()
-  var list_toggles = 0
+  var is_list_open = false
 
-  // The summary wraps in a narrow window, so only measuring it tells how much it covers.
-  task make_room {
-    restart on landscape.screen, @list_toggles
+  // The summary wraps in a narrow window, and grows when its list is opened. So only measuring it
+  // after each of those tells how much it covers.
+  task measure_summary {
+    restart on landscape.screen, @is_list_open
 
     await next_draw()
     summary = page.rect(".summary") else return
@@ -46,7 +47,7 @@ pub view Ending() {
       </div>
       if @warning is some(warning) { <p id="warning">{warning}</p> }
       if not game.scored_bearings.is_empty() {
-        <details on.toggle={@list_toggles += 1}>
+        <details on.toggle={@is_list_open = not @is_list_open}>
           <summary>"Your bearings"</summary>
           // It scrolls if it's long, so the keyboard has to be able to reach it.
           <ol tabindex="0" aria-label="How far from each landmark you faced">

@@ -12,13 +12,14 @@ pub var screen = window_size()
 // How many pixels at the foot of the window the view from above has to keep clear of.
 var covered = 0.0
 
-pub live overlook = shots.overlook(@screen, @covered, marked_places())
+pub live overlook = shots.overlook(@screen, @covered, labeled_places())
 
 live scenery = Scenery(game.valley.village, game.number)
 
 pub fn keep_above(top: F64) { @covered = @screen.y - top }
 
-fn marked_places() -> List<Vector> {
+// The places whose labels have to be whole in the ending: her marks, and any new start.
+fn labeled_places() -> List<Vector> {
   var places = game.marks.map(mark => mark.place())
   if game.new_start?.moved_to() is some(spot) { places.push(spot) }
   places

@@ -2,6 +2,8 @@
 svg {
   forced-color-adjust: none;
   color: var(--ink);
+
+  /* The label sizes in picture/shots.stet leave room for the largest of these. */
   font-size: clamp(11px, 1.9vmin, 17px);
   animation: appear 0.6s;
 }

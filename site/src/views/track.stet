@@ -1,4 +1,7 @@
 // Her actual track and the names of the places, laid over the valley once the snow has cleared.
+//
+// The overlook in picture/shots.stet leaves a fixed room around each mark and the new start. So if
+// their shapes or words grow, here or in track.css, its label sizes have to grow too.
 import ../game
 import ../picture/shots
 import ../world/scores/scored_bearing { ScoredBearing }
