@@ -1,5 +1,5 @@
 #!/bin/sh
-# The gate listens to some of the valleys, and this to all of them, which takes ten minutes or so.
+# The gate listens to some of the valleys, and this to all of them, in 15 to 25 minutes.
 # It works on a copy, since the gate would run any .tests file that's in the project.
 set -e
 source=$(dirname "$0")/../site/src

@@ -1,8 +1,8 @@
-import test_tabs { BrowserTab, css, open_tab, wait }
+import test_tabs { BrowserTab, becomes_true, css, open_tab, wait }
 import ./testing/opening { open_title, set_out }
 import ./testing/prompt_device { PromptDevice }
-import ./testing/reading { has_first_prompt, position_of }
-import ./testing/steering { give_up, hold }
+import ./testing/reading { figures, has_first_prompt, position_of, sound_angle, wind_angle }
+import ./testing/steering { give_up, hold, turn_by }
 import ./world/vector { at }
 
 with test_tabs, Device = PromptDevice {}
@@ -102,6 +102,32 @@ test "the first valley comes after the last, and a reload stays there" {
   tab.reload()
   tab.click("Set out")
   expect tab.is_visible("Valley 1")
+}
+
+test "the first walk in README.md goes as it says" {
+  set_time_limit(120s)
+
+  tab = open_title()
+  tab.click("See the sounds")
+  tab.click("Set out")
+  wait(1s)
+  expect sound_angle(tab, "church_bell").abs() < 6.0
+  tab.press("1")
+  expect tab.texts(css(".report")) == ["Church, facing west. No fix: there's no other fresh line."]
+  hold(tab, "right", 500ms)
+  expect sound_angle(tab, "chapel_bell").abs() < 3.0
+  tab.press("2")
+  expect tab.count(css(".mark")) == 1
+  expect tab.texts(css(".report"))
+    == ["Chapel, facing northwest. From this fix, the inn is 370 m to the west."]
+  hold(tab, "left", 300ms)
+  expect wind_angle(tab).abs() > 177.0
+  tab.set_frame_rate(1)
+  tab.key_down("up")
+  expect becomes_true(120s, () => tab.count(css(".sound-fiddle")) == 1)
+  turn_by(tab, sound_angle(tab, "fiddle"))
+  expect becomes_true(40s, () => tab.is_visible("You reach the inn"))
+  expect figures(tab)[0] == "Time 2:01"
 }
 
 // Tabs to a control, and presses it.
